@@ -1,0 +1,78 @@
+import random
+import ./problems { Meter, Metered, Ring, Stairs, two_valleys }
+
+type Costs = List<i8> where it.size > 0
+
+fn ring(costs: Costs, bias: i8) -> Ring {
+  Ring { costs: costs.map(cost => F64(cost) / 10.0), bias: F64(bias) / 10.0 }
+}
+
+test "a run that hasn't advanced answers with its start" {
+  run = Run.new(two_valleys(), 1, random.new(1), 1.0)
+  expect run.best() == 1 and run.current() == 1 and run.best_cost() == 3.0
+}
+
+test "a run climbs a hill to reach a lower valley" {
+  var run = Run.new(two_valleys(), 0, random.new(1), 2.0)
+  run.advance(1000)
+  expect run.best() == 4 and run.best_cost() == 0.0
+}
+
+test "a worse move is accepted with a chance of e^(-delta / temperature)" {
+  rise = each(0.5, 2.0, 6.0)
+  var run = Run.new(Stairs { rise }, 0, random.new(1), 2.0)
+  run.advance(20_000)
+  expect (F64(run.current()) / 20_000.0 - (-rise / 2.0).exp()).abs() < 0.01
+}
+
+test "a move that's no worse is always accepted, and a tie isn't a new best" {
+  var downhill = Run.new(Stairs { rise: -1.0 }, 0, random.new(1), 1.0)
+  downhill.advance(50)
+  expect downhill.best() == 50 and downhill.progress().last_best_step == 50
+
+  var level = Run.new(Stairs { rise: 0.0 }, 0, random.new(1), 1.0)
+  level.advance(50)
+  expect level.current() == 50 and level.best() == 0
+}
+
+test "a step with no move still counts" {
+  var run = Run.new(Ring { costs: [7.0] }, 0, random.new(1), 1.0)
+  run.advance(30)
+  expect run.progress() is Progress { steps: 30, accepted: 0, last_best_step: 0, .. }
+}
+
+test "wrong deltas never make the answer worse" (costs: Costs, bias: i8, seed: u8) {
+  problem = ring(costs, bias)
+  var run = Run.new(problem, 0, random.new(seed), 3.0), lowest = problem.costs[0]
+  for _ in 0..100 {
+    run.advance(1)
+    expect run.best_cost() == problem.costs[run.best()] and run.best_cost() <= lowest
+    lowest = run.best_cost()
+  }
+}
+
+test "pieces give what one call does" (costs: Costs, bias: i8, seed: u8, pieces: List<u8>) {
+  var whole = Run.new(ring(costs, bias), 0, random.new(seed), 3.0)
+  var paused = copy whole
+  whole.advance(pieces.sum(Int))
+  for piece in pieces { paused.advance(piece) }
+  expect paused.progress() == whole.progress()
+  expect paused.best() == whole.best() and paused.current() == whole.current()
+  expect paused.search.rng.next() == whole.search.rng.next()
+}
+
+test "the full cost is only asked for the start and each new best" {
+  var run = Run.new(Metered { ring: two_valleys() }, 2, random.new(1), 2.0), bests = 0
+  for at in 1..=1000 {
+    run.advance(1)
+    if run.progress().last_best_step == at { bests += 1 }
+  }
+
+  expect bests >= 2 and Meter.full_cost.calls.size == 1 + bests
+}
+
+test "a false alarm corrects the running cost" {
+  var run = Run.new(Ring { costs: [0.0, 1.0], bias: -2.0 }, 0, random.new(1), 1.0)
+  run.advance(1)
+  expect run.current() == 1 and run.progress().running_cost == 1.0 and run.best() == 0
+}

@@ -1,0 +1,58 @@
+// Small problems for the tests to share.
+import random { Rng }
+import ./anneal { Problem }
+
+// A ring of places, each with a cost. A move goes to a neighbor, and its delta is wrong by `bias`.
+pub data Ring { costs: List<F64>, bias: F64 = 0.0 } where costs.size > 0
+
+pub Ring is Problem {
+  State = Int
+  Move = Int
+
+  fn cost(self, place: Int) -> F64 { @costs[place] }
+
+  fn propose(self, place: Int, edit rng: Rng) -> Int? {
+    if @costs.size == 1 { return none }
+    (place + 2 * rng.below(2) - 1).floor_mod(@costs.size)
+  }
+
+  fn delta(self, place: Int, next: Int) -> F64 { @costs[next] - @costs[place] + @bias }
+  fn apply(self, edit place: Int, take next: Int) { place = next }
+}
+
+// From place 0, the lowest cost is on the other side of a hill, whichever way you go.
+pub fn two_valleys() -> Ring { Ring { costs: [2.0, 3.0, 5.0, 3.0, 0.0, 3.0, 5.0, 3.0] } }
+
+// Every move has the same delta, and the state counts those that were applied.
+pub data Stairs { rise: F64 }
+
+pub Stairs is Problem {
+  State = Int
+  Move = Int
+
+  fn cost(self, stair: Int) -> F64 { F64(stair) * @rise }
+  fn propose(self, _stair: Int, edit _rng: Rng) -> Int? { 1 }
+  fn delta(self, _stair: Int, _count: Int) -> F64 { @rise }
+  fn apply(self, edit stair: Int, take count: Int) { stair += count }
+}
+
+pub port Meter {
+  full_cost()
+}
+
+// A Ring that reports each call of its full cost function.
+pub data Metered { ring: Ring }
+
+pub Metered is Problem {
+  State = Int
+  Move = Int
+
+  fn cost(self, place: Int) -> F64 {
+    Meter.full_cost()
+    @ring.cost(place)
+  }
+
+  fn propose(self, place: Int, edit rng: Rng) -> Int? { @ring.propose(place, edit rng) }
+  fn delta(self, place: Int, next: Int) -> F64 { @ring.delta(place, next) }
+  fn apply(self, edit place: Int, take next: Int) { place = next }
+}
