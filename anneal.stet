@@ -11,13 +11,14 @@ pub trait Problem: Owned {
   type State: Owned + Copy
   type Move: Owned
 
-  // The full cost of a state. Lower is better.
+  // The full cost of a state, which has to be finite. Lower is better.
   cost(self, state: Self.State) -> F64
 
   // Picks a move at random, or returns none to pass this step.
   propose(self, state: Self.State, edit rng: Rng) -> Self.Move?
 
-  // How much the move would add to the cost, which is negative for an improvement.
+  // How much the move would add to the cost, which is negative for an improvement. Infinity
+  // forbids the move.
   delta(self, state: Self.State, move: Self.Move) -> F64
 
   apply(self, edit state: Self.State, take move: Self.Move)
@@ -36,6 +37,18 @@ pub data Progress {
   temperature: F64,   // The next step's.
 }
 
+// A number from the problem that can't be compared with other costs.
+pub type Fault = cost_not_finite | bad_delta
+
+Fault is Shown {
+  fn text(self) -> LogLine {
+    match self {
+      :cost_not_finite => "the full cost of a state is NaN or infinite"
+      :bad_delta => "a move's delta is NaN, or takes the cost to minus infinity"
+    }
+  }
+}
+
 // Everything that changes as a run advances. Nothing may be carried from one step to the next
 // outside this record, or a pause would change the result.
 type Search<State: Owned> {
@@ -49,10 +62,14 @@ type Search<State: Owned> {
   steps: Int = 0,
   accepted: Int = 0,
   last_best_step: Int = 0,
+  fault: Fault? = none,
 }
 
-pub fn Run.new(take problem: P, take start: P.State, take rng: Rng, temperature: F64) -> Run<P> {
+pub fn Run.new(take problem: P, take start: P.State, take rng: Rng, temperature: F64) -> Run<P>
+    fails Fault {
   cost = problem.cost(start)
+  if not cost.is_finite() { fail :cost_not_finite }
+
   search = Search {
     current: start,
     running_cost: cost,
@@ -66,9 +83,23 @@ pub fn Run.new(take problem: P, take start: P.State, take rng: Rng, temperature:
   Run { problem, search }
 }
 
-// Takes this many steps, each of which proposes one move.
-pub fn Run.advance(edit self, steps: Size) {
-  for _ in 0..steps { step(@problem, edit @search) }
+// Takes this many steps, each of which proposes one move. A fault ends the run for good, so later
+// calls fail too, but its answer so far can still be read.
+pub fn Run.advance(edit self, steps: Size) fails Fault {
+  for _ in 0..steps {
+    if @search.fault is not none { break }
+    step(@problem, edit @search)
+  }
+
+  if @search.fault is some(fault) { fail fault }
+}
+
+// Replaces the running cost with the full cost of the current state, which may make that a new
+// best. Deltas that drift upward hide new bests, so if yours are only estimates, call this now and
+// then. Unlike a pause, it can change what the run does next.
+pub fn Run.resync(edit self) fails Fault {
+  if @search.fault is none { confirm(@problem, edit @search) }
+  if @search.fault is some(fault) { fail fault }
 }
 
 // The answer so far.
@@ -98,11 +129,17 @@ fn step<P: Problem>(problem: P, edit search: Search<P.State>) {
   search.steps += 1
   move = problem.propose(search.current, edit search.rng) else return
   delta = problem.delta(search.current, move)
+  next_cost = search.running_cost + delta
+  if not next_cost.is_finite() {
+    if next_cost != F64.infinity() { search.fault = :bad_delta }
+    return
+  }
+
   if not accepts(delta, search.temperature, edit search.rng) { return }
 
   problem.apply(edit search.current, move)
   search.accepted += 1
-  search.running_cost += delta
+  search.running_cost = next_cost
   if search.running_cost < search.best_cost { confirm(problem, edit search) }
 }
 
@@ -114,6 +151,10 @@ fn accepts(delta: F64, temperature: F64, edit rng: Rng) -> Bool {
 // Asks the full cost function about the current state, and keeps that state if it's the best yet.
 fn confirm<P: Problem>(problem: P, edit search: Search<P.State>) {
   cost = problem.cost(search.current)
+  if not cost.is_finite() {
+    search.fault = :cost_not_finite
+    return
+  }
 
   // This also follows a false alarm, or the same drift would raise one at every step.
   search.running_cost = cost

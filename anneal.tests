@@ -76,3 +76,58 @@ test "a false alarm corrects the running cost" {
   run.advance(1)
   expect run.current() == 1 and run.progress().running_cost == 1.0 and run.best() == 0
 }
+
+test "resync finds a best that upward drift was hiding" {
+  var run = Run.new(Ring { costs: [1.0, 0.0], bias: 1.0 }, 0, random.new(1), 1.0)
+  run.advance(1)
+  expect run.current() == 1 and run.best() == 0
+  run.resync()
+  expect run.best() == 1 and run.best_cost() == 0.0 and run.progress().running_cost == 0.0
+}
+
+test "a start whose cost isn't finite is refused" {
+  cost = each(0.0 / 0.0, F64.infinity(), -F64.infinity())
+  expect Run.new(Ring { costs: [cost] }, 0, random.new(1), 1.0) fails :cost_not_finite
+}
+
+test "an infinite delta forbids its move, however hot the run is" {
+  walled = Ring { costs: [1.0, F64.infinity(), 0.0, F64.infinity()] }
+  var run = Run.new(walled, 0, random.new(1), F64.max_value())
+  run.advance(100)
+  expect run.progress() is Progress { steps: 100, accepted: 0, .. }
+}
+
+test "a bad delta ends the run for good, and leaves its answer" {
+  bad = each(0.0 / 0.0, -F64.infinity())
+  var run = Run.new(Ring { costs: [2.0, 1.0, bad, 1.0] }, 0, random.new(1), 1.0)
+  expect run.advance(100) fails :bad_delta
+  expect run.best_cost() == 1.0 and run.current() != 2
+
+  stopped = run.progress()
+  expect run.advance(each(0, 100)) fails :bad_delta
+  expect run.resync() fails :bad_delta
+  expect run.progress() == stopped and stopped.steps < 100
+}
+
+// Each move claims to be an improvement, and leads to a state whose full cost is `actual`.
+data Trap { actual: F64 }
+
+Trap is Problem {
+  State = Bool
+  Move = Bool
+
+  fn cost(self, is_sprung: Bool) -> F64 {
+    if is_sprung { @actual } else { 0.0 }
+  }
+
+  fn propose(self, _is_sprung: Bool, edit _rng: random.Rng) -> Bool? { true }
+  fn delta(self, _is_sprung: Bool, _move: Bool) -> F64 { -1.0 }
+  fn apply(self, edit is_sprung: Bool, take move: Bool) { is_sprung = move }
+}
+
+test "a state whose full cost isn't finite never becomes the answer" {
+  actual = each(0.0 / 0.0, F64.infinity(), -F64.infinity())
+  var run = Run.new(Trap { actual }, false, random.new(1), 1.0)
+  expect run.advance(10) fails :cost_not_finite
+  expect not run.best() and run.best_cost() == 0.0 and run.progress().steps == 1
+}
