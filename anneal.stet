@@ -4,6 +4,15 @@
 pub module
 
 import random { Rng }
+import ./cooling
+import ./thermostat { Thermostat }
+
+pub type Settings = thermostat.Settings
+pub type Schedule = cooling.Schedule
+pub type TemperatureRange = cooling.TemperatureRange
+pub type Temperature = cooling.Temperature
+pub type Count = cooling.Count
+pub type Phase = thermostat.Phase
 
 // What to optimize. The value itself holds what never changes, such as a table of distances. Keep
 // that out of the State, which is copied at each new best.
@@ -35,6 +44,7 @@ pub data Progress {
   best_cost: F64,
   running_cost: F64,  // The current state's cost by the deltas, so it may have drifted.
   temperature: F64,   // The next step's.
+  phase: Phase,
 }
 
 // A number from the problem that can't be compared with other costs.
@@ -58,14 +68,14 @@ type Search<State: Owned> {
   best_cost: F64,
   start_cost: F64,
   rng: Rng,
-  temperature: F64,
+  thermostat: Thermostat,
   steps: Int = 0,
   accepted: Int = 0,
   last_best_step: Int = 0,
   fault: Fault? = none,
 }
 
-pub fn Run.new(take problem: P, take start: P.State, take rng: Rng, temperature: F64) -> Run<P>
+pub fn Run.new(take problem: P, take start: P.State, take rng: Rng, settings: Settings) -> Run<P>
     fails Fault {
   cost = problem.cost(start)
   if not cost.is_finite() { fail :cost_not_finite }
@@ -77,7 +87,7 @@ pub fn Run.new(take problem: P, take start: P.State, take rng: Rng, temperature:
     best_cost: cost,
     start_cost: cost,
     rng,
-    temperature,
+    thermostat: Thermostat.new(settings),
   }
 
   Run { problem, search }
@@ -121,12 +131,18 @@ pub fn Run.progress(self) -> Progress {
     start_cost: @search.start_cost,
     best_cost: @search.best_cost,
     running_cost: @search.running_cost,
-    temperature: @search.temperature,
+    temperature: @search.thermostat.temperature(),
+    phase: @search.thermostat.phase(),
   }
 }
 
 fn step<P: Problem>(problem: P, edit search: Search<P.State>) {
   search.steps += 1
+  try_move(problem, edit search)
+  search.thermostat.tick()
+}
+
+fn try_move<P: Problem>(problem: P, edit search: Search<P.State>) {
   move = problem.propose(search.current, edit search.rng) else return
   delta = problem.delta(search.current, move)
   next_cost = search.running_cost + delta
@@ -135,7 +151,7 @@ fn step<P: Problem>(problem: P, edit search: Search<P.State>) {
     return
   }
 
-  if not accepts(delta, search.temperature, edit search.rng) { return }
+  if not accepts(delta, search.thermostat.temperature(), edit search.rng) { return }
 
   problem.apply(edit search.current, move)
   search.accepted += 1
@@ -145,7 +161,12 @@ fn step<P: Problem>(problem: P, edit search: Search<P.State>) {
 
 // The Metropolis rule: a move that makes things worse has a chance of e^(-delta / temperature).
 fn accepts(delta: F64, temperature: F64, edit rng: Rng) -> Bool {
-  delta <= 0.0 or rng.float() < (-delta / temperature).exp()
+  if delta <= 0.0 { return true }
+
+  // Past this, the chance is under 2^-53, which is finer than a draw can measure. Most moves of a
+  // cold run end here, with no draw and no `exp`.
+  if delta > 37.0 * temperature { return false }
+  rng.float() < (-delta / temperature).exp()
 }
 
 // Asks the full cost function about the current state, and keeps that state if it's the best yet.

@@ -7,43 +7,49 @@ fn ring(costs: Costs, bias: i8) -> Ring {
   Ring { costs: costs.map(cost => F64(cost) / 10.0), bias: F64(bias) / 10.0 }
 }
 
+// Holds one temperature for longer than any test runs.
+fn steady(temperature: F64) -> Settings {
+  range = TemperatureRange { hot: temperature, cold: temperature }
+  Settings { temperatures: range, cooling_steps: Int.max_value() }
+}
+
 test "a run that hasn't advanced answers with its start" {
-  run = Run.new(two_valleys(), 1, random.new(1), 1.0)
+  run = Run.new(two_valleys(), 1, random.new(1), steady(1.0))
   expect run.best() == 1 and run.current() == 1 and run.best_cost() == 3.0
 }
 
 test "a run climbs a hill to reach a lower valley" {
-  var run = Run.new(two_valleys(), 0, random.new(1), 2.0)
+  var run = Run.new(two_valleys(), 0, random.new(1), steady(2.0))
   run.advance(1000)
   expect run.best() == 4 and run.best_cost() == 0.0
 }
 
 test "a worse move is accepted with a chance of e^(-delta / temperature)" {
   rise = each(0.5, 2.0, 6.0)
-  var run = Run.new(Stairs { rise }, 0, random.new(1), 2.0)
+  var run = Run.new(Stairs { rise }, 0, random.new(1), steady(2.0))
   run.advance(20_000)
   expect (F64(run.current()) / 20_000.0 - (-rise / 2.0).exp()).abs() < 0.01
 }
 
 test "a move that's no worse is always accepted, and a tie isn't a new best" {
-  var downhill = Run.new(Stairs { rise: -1.0 }, 0, random.new(1), 1.0)
+  var downhill = Run.new(Stairs { rise: -1.0 }, 0, random.new(1), steady(1.0))
   downhill.advance(50)
   expect downhill.best() == 50 and downhill.progress().last_best_step == 50
 
-  var level = Run.new(Stairs { rise: 0.0 }, 0, random.new(1), 1.0)
+  var level = Run.new(Stairs { rise: 0.0 }, 0, random.new(1), steady(1.0))
   level.advance(50)
   expect level.current() == 50 and level.best() == 0
 }
 
 test "a step with no move still counts" {
-  var run = Run.new(Ring { costs: [7.0] }, 0, random.new(1), 1.0)
+  var run = Run.new(Ring { costs: [7.0] }, 0, random.new(1), steady(1.0))
   run.advance(30)
   expect run.progress() is Progress { steps: 30, accepted: 0, last_best_step: 0, .. }
 }
 
 test "wrong deltas never make the answer worse" (costs: Costs, bias: i8, seed: u8) {
   problem = ring(costs, bias)
-  var run = Run.new(problem, 0, random.new(seed), 3.0), lowest = problem.costs[0]
+  var run = Run.new(problem, 0, random.new(seed), steady(3.0)), lowest = problem.costs[0]
   for _ in 0..100 {
     run.advance(1)
     expect run.best_cost() == problem.costs[run.best()] and run.best_cost() <= lowest
@@ -52,7 +58,7 @@ test "wrong deltas never make the answer worse" (costs: Costs, bias: i8, seed: u
 }
 
 test "pieces give what one call does" (costs: Costs, bias: i8, seed: u8, pieces: List<u8>) {
-  var whole = Run.new(ring(costs, bias), 0, random.new(seed), 3.0)
+  var whole = Run.new(ring(costs, bias), 0, random.new(seed), steady(3.0))
   var paused = copy whole
   whole.advance(pieces.sum(Int))
   for piece in pieces { paused.advance(piece) }
@@ -62,7 +68,7 @@ test "pieces give what one call does" (costs: Costs, bias: i8, seed: u8, pieces:
 }
 
 test "the full cost is only asked for the start and each new best" {
-  var run = Run.new(Metered { ring: two_valleys() }, 2, random.new(1), 2.0), bests = 0
+  var run = Run.new(Metered { ring: two_valleys() }, 2, random.new(1), steady(2.0)), bests = 0
   for at in 1..=1000 {
     run.advance(1)
     if run.progress().last_best_step == at { bests += 1 }
@@ -72,13 +78,13 @@ test "the full cost is only asked for the start and each new best" {
 }
 
 test "a false alarm corrects the running cost" {
-  var run = Run.new(Ring { costs: [0.0, 1.0], bias: -2.0 }, 0, random.new(1), 1.0)
+  var run = Run.new(Ring { costs: [0.0, 1.0], bias: -2.0 }, 0, random.new(1), steady(1.0))
   run.advance(1)
   expect run.current() == 1 and run.progress().running_cost == 1.0 and run.best() == 0
 }
 
 test "resync finds a best that upward drift was hiding" {
-  var run = Run.new(Ring { costs: [1.0, 0.0], bias: 1.0 }, 0, random.new(1), 1.0)
+  var run = Run.new(Ring { costs: [1.0, 0.0], bias: 1.0 }, 0, random.new(1), steady(1.0))
   run.advance(1)
   expect run.current() == 1 and run.best() == 0
   run.resync()
@@ -87,19 +93,19 @@ test "resync finds a best that upward drift was hiding" {
 
 test "a start whose cost isn't finite is refused" {
   cost = each(0.0 / 0.0, F64.infinity(), -F64.infinity())
-  expect Run.new(Ring { costs: [cost] }, 0, random.new(1), 1.0) fails :cost_not_finite
+  expect Run.new(Ring { costs: [cost] }, 0, random.new(1), steady(1.0)) fails :cost_not_finite
 }
 
 test "an infinite delta forbids its move, however hot the run is" {
   walled = Ring { costs: [1.0, F64.infinity(), 0.0, F64.infinity()] }
-  var run = Run.new(walled, 0, random.new(1), F64.max_value())
+  var run = Run.new(walled, 0, random.new(1), steady(F64.max_value()))
   run.advance(100)
   expect run.progress() is Progress { steps: 100, accepted: 0, .. }
 }
 
 test "a bad delta ends the run for good, and leaves its answer" {
   bad = each(0.0 / 0.0, -F64.infinity())
-  var run = Run.new(Ring { costs: [2.0, 1.0, bad, 1.0] }, 0, random.new(1), 1.0)
+  var run = Run.new(Ring { costs: [2.0, 1.0, bad, 1.0] }, 0, random.new(1), steady(1.0))
   expect run.advance(100) fails :bad_delta
   expect run.best_cost() == 1.0 and run.current() != 2
 
@@ -127,7 +133,20 @@ Trap is Problem {
 
 test "a state whose full cost isn't finite never becomes the answer" {
   actual = each(0.0 / 0.0, F64.infinity(), -F64.infinity())
-  var run = Run.new(Trap { actual }, false, random.new(1), 1.0)
+  var run = Run.new(Trap { actual }, false, random.new(1), steady(1.0))
   expect run.advance(10) fails :cost_not_finite
   expect not run.best() and run.best_cost() == 0.0 and run.progress().steps == 1
+}
+
+test "a run that has cooled down takes no more worse moves" {
+  range = TemperatureRange { hot: 10.0, cold: 1.0 }
+  settings = Settings { temperatures: range, schedule: each(Schedule.all), cooling_steps: 100 }
+  var run = Run.new(Stairs { rise: 1.0 }, 0, random.new(1), settings)
+  run.advance(99)
+  expect run.progress().phase == :cooling and 1.0 < run.progress().temperature < 1.1
+
+  run.advance(1)
+  reached = run.current()
+  run.advance(500)
+  expect run.progress().phase == :settling and run.current() == reached and reached > 50
 }

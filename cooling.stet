@@ -1,0 +1,40 @@
+// One fall in temperature, from hot to cold, after which the temperature stays at 0.
+
+pub type Count = Int where it >= 1
+pub type Temperature = F64 where 0.0 < it <= F64.max_value()
+pub data TemperatureRange { hot: Temperature, cold: Temperature } where cold <= hot
+
+// Geometric cooling loses the same fraction at each step, so it gives equal time to each scale of
+// cost. Linear cooling loses the same amount, so it spends most of its time near the hot end.
+pub type Schedule = geometric | linear
+
+pub type Cooling {
+  schedule: Schedule,
+  range: TemperatureRange,
+  pub readonly length: Count,
+  age: Int = 0,
+  pub readonly temperature: F64,
+  factor: F64,  // What a geometric step multiplies by, which saves a `pow` at each one.
+}
+
+pub fn Cooling.new(schedule: Schedule, range: TemperatureRange, length: Count) -> Cooling {
+  // The logarithms are taken apart, since cold / hot could round to 0.
+  factor = ((range.cold.ln() - range.hot.ln()) / F64(length)).exp()
+  Cooling { schedule, range, length, temperature: range.hot, factor }
+}
+
+pub fn Cooling.is_done(self) -> Bool { @age >= @length }
+
+// Moves on to the next step's temperature.
+pub fn Cooling.tick(edit self) {
+  @age += 1
+  if @is_done() {
+    @temperature = 0.0
+    return
+  }
+
+  @temperature = match @schedule {
+    :geometric => @temperature * @factor
+    :linear => @range.cold + (@range.hot - @range.cold) * (F64(@length - @age) / F64(@length))
+  }
+}
