@@ -4,10 +4,14 @@
 pub module
 
 import random { Rng }
+import ./calibration
 import ./cooling
 import ./thermostat { Thermostat }
 
 pub type Settings = thermostat.Settings
+pub type Temperatures = thermostat.Temperatures
+pub type Calibration = calibration.Calibration
+pub type Chance = calibration.Chance
 pub type Schedule = cooling.Schedule
 pub type TemperatureRange = cooling.TemperatureRange
 pub type Temperature = cooling.Temperature
@@ -75,8 +79,12 @@ type Search<State: Owned> {
   fault: Fault? = none,
 }
 
-pub fn Run.new(take problem: P, take start: P.State, take rng: Rng, settings: Settings) -> Run<P>
-    fails Fault {
+pub fn Run.new(
+  take problem: P,
+  take start: P.State,
+  take rng: Rng,
+  settings: Settings = Settings {},
+) -> Run<P> fails Fault {
   cost = problem.cost(start)
   if not cost.is_finite() { fail :cost_not_finite }
 
@@ -151,6 +159,7 @@ fn try_move<P: Problem>(problem: P, edit search: Search<P.State>) {
     return
   }
 
+  search.thermostat.observe(delta, search.running_cost)
   if not accepts(delta, search.thermostat.temperature(), edit search.rng) { return }
 
   problem.apply(edit search.current, move)

@@ -10,7 +10,12 @@ fn ring(costs: Costs, bias: i8) -> Ring {
 // Holds one temperature for longer than any test runs.
 fn steady(temperature: F64) -> Settings {
   range = TemperatureRange { hot: temperature, cold: temperature }
-  Settings { temperatures: range, cooling_steps: Int.max_value() }
+  Settings { temperatures: :given(range), cooling_steps: Int.max_value() }
+}
+
+// Gets through every phase within a few dozen steps.
+fn brisk() -> Settings {
+  Settings { temperatures: :calibrated(Calibration { samples: 5 }), cooling_steps: 20 }
 }
 
 test "a run that hasn't advanced answers with its start" {
@@ -49,7 +54,8 @@ test "a step with no move still counts" {
 
 test "wrong deltas never make the answer worse" (costs: Costs, bias: i8, seed: u8) {
   problem = ring(costs, bias)
-  var run = Run.new(problem, 0, random.new(seed), steady(3.0)), lowest = problem.costs[0]
+  var run = Run.new(problem, 0, random.new(seed), each(steady(3.0), brisk()))
+  var lowest = problem.costs[0]
   for _ in 0..100 {
     run.advance(1)
     expect run.best_cost() == problem.costs[run.best()] and run.best_cost() <= lowest
@@ -58,7 +64,7 @@ test "wrong deltas never make the answer worse" (costs: Costs, bias: i8, seed: u
 }
 
 test "pieces give what one call does" (costs: Costs, bias: i8, seed: u8, pieces: List<u8>) {
-  var whole = Run.new(ring(costs, bias), 0, random.new(seed), steady(3.0))
+  var whole = Run.new(ring(costs, bias), 0, random.new(seed), each(steady(3.0), brisk()))
   var paused = copy whole
   whole.advance(pieces.sum(Int))
   for piece in pieces { paused.advance(piece) }
@@ -140,7 +146,12 @@ test "a state whose full cost isn't finite never becomes the answer" {
 
 test "a run that has cooled down takes no more worse moves" {
   range = TemperatureRange { hot: 10.0, cold: 1.0 }
-  settings = Settings { temperatures: range, schedule: each(Schedule.all), cooling_steps: 100 }
+  settings = Settings {
+    temperatures: :given(range),
+    schedule: each(Schedule.all),
+    cooling_steps: 100,
+  }
+
   var run = Run.new(Stairs { rise: 1.0 }, 0, random.new(1), settings)
   run.advance(99)
   expect run.progress().phase == :cooling and 1.0 < run.progress().temperature < 1.1
@@ -149,4 +160,41 @@ test "a run that has cooled down takes no more worse moves" {
   reached = run.current()
   run.advance(500)
   expect run.progress().phase == :settling and run.current() == reached and reached > 50
+}
+
+test "a run takes no worse move until it has its samples, and then starts hot" {
+  var run = Run.new(Stairs { rise: 3.0 }, 0, random.new(1))
+  run.advance(199)
+  expect run.progress() is Progress { phase: :calibrating, accepted: 0, .. }
+
+  run.advance(1)
+  expect run.progress().phase == :cooling
+  expect ((-3.0 / run.progress().temperature).exp() - 0.5).abs() < 1e-12
+}
+
+test "a run that starts on a plateau walks until it finds moves to measure" {
+  var costs = List.filled(21, 5.0)
+  costs[10] = 1.0
+  var run = Run.new(Ring { costs }, 0, random.new(1), brisk())
+  run.advance(9)
+  expect run.progress() is Progress { phase: :calibrating, accepted: 9, .. }
+
+  run.advance(2000)
+  expect run.progress().phase != :calibrating and run.best() == 10
+}
+
+test "forbidden moves don't raise the temperature" {
+  var run = Run.new(Ring { costs: [0.0, 3.0, F64.infinity()] }, 0, random.new(1))
+  while run.progress().phase == :calibrating { run.advance(1) }
+  expect ((-3.0 / run.progress().temperature).exp() - 0.5).abs() < 1e-12
+}
+
+test "the unit of cost makes no difference to the search" {
+  scale = each(2.0.powi(-200), 2.0.powi(200))
+  scaled = Ring { costs: two_valleys().costs.map(cost => cost * scale) }
+  var run = Run.new(two_valleys(), 0, random.new(1)), other = Run.new(scaled, 0, random.new(1))
+  run.advance(5000)
+  other.advance(5000)
+  expect run.best() == 4 and other.best() == 4
+  expect other.progress().accepted == run.progress().accepted
 }

@@ -1,0 +1,56 @@
+// Works out a problem's temperatures from the sizes of some of its moves.
+import ./cooling { Count, Temperature, TemperatureRange }
+
+pub type Chance = F64 where 0.0 < it < 1.0
+
+pub data Calibration {
+  samples: Count = 200,
+
+  // The chance, at the hot end, of accepting a worse move of the mean size.
+  hot_acceptance: Chance = 0.5,
+
+  // The chance, at the cold end, of accepting a worse move of the smallest size.
+  cold_acceptance: Chance = 1e-9,
+} where cold_acceptance <= hot_acceptance
+
+pub type Sampler {
+  calibration: Calibration,
+  count: Int = 0,
+  mean: F64 = 0.0,
+  smallest: F64 = F64.max_value(),
+}
+
+pub fn Sampler.new(calibration: Calibration) -> Sampler { Sampler { calibration } }
+
+// Records a move that was proposed from a state of this cost. An improvement counts by its size,
+// as the move back would, since a poor start may have no worse moves at all.
+pub fn Sampler.add(edit self, delta: F64, cost: F64) {
+  if is_rounding_noise(delta, cost) { return }
+
+  size = delta.abs()
+  @count += 1
+  @mean += (size - @mean) / F64(@count)  // A plain sum could overflow.
+  @smallest = min(@smallest, size)
+}
+
+// Returns none until there are enough samples.
+pub fn Sampler.range(self) -> TemperatureRange? {
+  if @count < @calibration.samples { return none }
+
+  hot = temperature_for(@mean, @calibration.hot_acceptance)
+  cold = temperature_for(@smallest, @calibration.cold_acceptance)
+  TemperatureRange { hot, cold: min(cold, hot) }  // Rounding could put them out of order.
+}
+
+// A move that changes nothing often has a delta such as 1e-16. To take that as the smallest size
+// would spend most of the cooling on temperatures at which nothing happens.
+fn is_rounding_noise(delta: F64, cost: F64) -> Bool {
+  delta.abs() <= cost.abs() * (16.0 * F64.epsilon())
+}
+
+const smallest_positive_float = 5e-324
+
+// Solves chance = e^(-size / temperature), to the nearest temperature that a float can hold.
+fn temperature_for(size: F64, chance: Chance) -> Temperature {
+  (size / -chance.ln()).clamp(smallest_positive_float, F64.max_value())
+}

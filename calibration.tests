@@ -1,0 +1,27 @@
+fn range_of(deltas: [F64], calibration: Calibration, cost: F64 = 0.0) -> TemperatureRange? {
+  var sampler = Sampler.new(calibration)
+  for delta in deltas { sampler.add(delta, cost) }
+  sampler.range()
+}
+
+test "the mean move and the smallest move get the chances that were asked for" {
+  calibration = Calibration { samples: 3, hot_acceptance: 0.8, cold_acceptance: 0.01 }
+  range = range_of([9.0, -2.0, 4.0], calibration) else panic("there are enough samples")
+  expect ((-5.0 / range.hot).exp() - 0.8).abs() < 1e-12
+  expect ((-2.0 / range.cold).exp() - 0.01).abs() < 1e-12
+}
+
+test "moves that change nothing, or only by rounding, aren't samples" {
+  calibration = Calibration { samples: 2 }
+  expect range_of([0.0, 1e-14, -1e-14, 3.0], calibration, cost: each(100.0, -100.0)) is none
+  expect range_of([0.0, 1e-14, 3.0, 1.0], calibration, cost: 100.0)
+    == range_of([3.0, 1.0], calibration)
+}
+
+test "moves of any finite size give a range" {
+  sizes = [5e-324, 1e-300, 1.0, F64.max_value()]
+  hot_acceptance = each(1e-300, 0.5, 1.0 - F64.epsilon() / 2.0)
+  cold_acceptance = each(5e-324, hot_acceptance)
+  calibration = Calibration { samples: 2, hot_acceptance, cold_acceptance }
+  expect range_of([each(sizes), -each(sizes)], calibration) is not none
+}
