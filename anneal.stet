@@ -12,6 +12,8 @@ pub type Settings = thermostat.Settings
 pub type Temperatures = thermostat.Temperatures
 pub type Calibration = calibration.Calibration
 pub type Chance = calibration.Chance
+pub type Reheating = thermostat.Reheating
+pub type Fraction = thermostat.Fraction
 pub type Schedule = cooling.Schedule
 pub type TemperatureRange = cooling.TemperatureRange
 pub type Temperature = cooling.Temperature
@@ -49,6 +51,7 @@ pub data Progress {
   running_cost: F64,  // The current state's cost by the deltas, so it may have drifted.
   temperature: F64,   // The next step's.
   phase: Phase,
+  reheats: Int,
 }
 
 // A number from the problem that can't be compared with other costs.
@@ -141,13 +144,14 @@ pub fn Run.progress(self) -> Progress {
     running_cost: @search.running_cost,
     temperature: @search.thermostat.temperature(),
     phase: @search.thermostat.phase(),
+    reheats: @search.thermostat.reheats,
   }
 }
 
 fn step<P: Problem>(problem: P, edit search: Search<P.State>) {
   search.steps += 1
   try_move(problem, edit search)
-  search.thermostat.tick()
+  search.thermostat.tick(steps_since_best: search.steps - search.last_best_step)
 }
 
 fn try_move<P: Problem>(problem: P, edit search: Search<P.State>) {

@@ -15,7 +15,11 @@ fn steady(temperature: F64) -> Settings {
 
 // Gets through every phase within a few dozen steps.
 fn brisk() -> Settings {
-  Settings { temperatures: :calibrated(Calibration { samples: 5 }), cooling_steps: 20 }
+  Settings {
+    temperatures: :calibrated(Calibration { samples: 5 }),
+    cooling_steps: 20,
+    reheating: Reheating { patience: 5 },
+  }
 }
 
 test "a run that hasn't advanced answers with its start" {
@@ -197,4 +201,29 @@ test "the unit of cost makes no difference to the search" {
   other.advance(5000)
   expect run.best() == 4 and other.best() == 4
   expect other.progress().accepted == run.progress().accepted
+}
+
+test "reheating frees a run that cooled too fast" {
+  range = TemperatureRange { hot: 4.0, cold: 0.1 }
+  hasty = Settings { temperatures: :given(range), cooling_steps: 1, reheating: none }
+  var stuck = Run.new(two_valleys(), 0, random.new(1), hasty)
+  stuck.advance(20_000)
+  expect stuck.best() == 0 and stuck.progress().reheats == 0
+
+  var freed =
+    Run.new(two_valleys(), 0, random.new(1), Settings { ..hasty, reheating: Reheating {} })
+  freed.advance(20_000)
+  expect freed.best() == 4 and freed.progress().reheats > 0
+}
+
+test "a run that keeps improving isn't reheated" {
+  var run = Run.new(Stairs { rise: -1.0 }, 0, random.new(1), brisk())
+  run.advance(1000)
+  expect run.progress() is Progress { phase: :settling, reheats: 0, .. }
+}
+
+test "false alarms don't put off a reheat" {
+  var run = Run.new(Ring { costs: [0.0, 0.0], bias: -1.0 }, 0, random.new(1), brisk())
+  run.advance(30)
+  expect run.progress().reheats == 1
 }

@@ -25,6 +25,11 @@ pub fn Cooling.new(schedule: Schedule, range: TemperatureRange, length: Count) -
 
 pub fn Cooling.is_done(self) -> Bool { @age >= @length }
 
+// Whether it has been at 0 for at least this many steps.
+pub fn Cooling.has_settled_for(self, steps: Count) -> Bool {
+  @age >= @length and @age - @length >= steps
+}
+
 // Moves on to the next step's temperature.
 pub fn Cooling.tick(edit self) {
   @age += 1

@@ -5,18 +5,34 @@ import ./cooling { Cooling, Count, Schedule, TemperatureRange }
 pub data Settings {
   temperatures: Temperatures = :calibrated(Calibration {}),
   schedule: Schedule = :geometric,
-  cooling_steps: Count = 10_000,
+  cooling_steps: Count = 10_000,  // How long the first cooling takes.
+  reheating: Reheating? = Reheating {},
 }
 
 pub type Temperatures = calibrated(Calibration) | given(TemperatureRange)
+
+pub type Fraction = F64 where 0.0 < it <= 1.0
+
+pub data Reheating {
+  // A run has stalled once it has spent this many steps in a row settling with no new best.
+  patience: Count = 1000,
+
+  // What a stalled run is reheated to, as a fraction of the first temperature.
+  heat: Fraction = 0.5,
+
+  // How many times longer each cooling is than the last. A run can't know how far it will be
+  // advanced, so this is how a long one comes to cool slowly.
+  stretch: Count = 2,
+}
 
 // While a run is calibrating or settling its temperature is 0, so it only takes moves that are no
 // worse.
 pub type Phase = calibrating | cooling | settling
 
-pub type Thermostat { settings: Settings, stage: Stage }
+pub type Thermostat { settings: Settings, stage: Stage, pub readonly reheats: Int = 0 }
 
-type Stage = sampling(Sampler) | annealing(Cooling)
+// The range is the first cooling's, which each reheat is measured from.
+type Stage = sampling(Sampler) | annealing(TemperatureRange, Cooling)
 
 pub fn Thermostat.new(settings: Settings) -> Thermostat {
   stage: Stage = match settings.temperatures {
@@ -30,14 +46,14 @@ pub fn Thermostat.new(settings: Settings) -> Thermostat {
 pub fn Thermostat.temperature(self) -> F64 {
   match @stage {
     :sampling(_) => 0.0
-    :annealing(cooling) => cooling.temperature
+    :annealing(_, cooling) => cooling.temperature
   }
 }
 
 pub fn Thermostat.phase(self) -> Phase {
   match @stage {
     :sampling(_) => :calibrating
-    :annealing(cooling) => if cooling.is_done() { :settling } else { :cooling }
+    :annealing(_, cooling) => if cooling.is_done() { :settling } else { :cooling }
   }
 }
 
@@ -47,15 +63,34 @@ pub fn Thermostat.observe(edit self, delta: F64, cost: F64) {
 }
 
 // Ends a step.
-pub fn Thermostat.tick(edit self) {
+pub fn Thermostat.tick(edit self, steps_since_best: Int) {
   match edit @stage {
     :sampling(sampler) => if sampler.range() is some(range) {
       @stage = first_cooling(@settings, range)
     }
-    :annealing(cooling) => cooling.tick()
+    :annealing(range, cooling) => {
+      cooling.tick()
+      if @settings.reheating is some(rule) and rule.has_stalled(cooling, steps_since_best) {
+        cooling = Cooling.new(@settings.schedule, rule.range(range), rule.length(cooling.length))
+        @reheats += 1
+      }
+    }
   }
 }
 
 fn first_cooling(settings: Settings, range: TemperatureRange) -> Stage {
-  :annealing(Cooling.new(settings.schedule, range, settings.cooling_steps))
+  :annealing(range, Cooling.new(settings.schedule, range, settings.cooling_steps))
 }
+
+// Only steps after the cooling count. A hot run finds no new bests even when all is well, so to
+// count those would keep it hot forever.
+fn Reheating.has_stalled(self, cooling: Cooling, steps_since_best: Int) -> Bool {
+  cooling.has_settled_for(@patience) and steps_since_best >= @patience
+}
+
+fn Reheating.range(self, first: TemperatureRange) -> TemperatureRange {
+  TemperatureRange { hot: max(first.hot * @heat, first.cold), cold: first.cold }
+}
+
+// No run gets to the end of the longest cooling that an Int can count, so nothing is lost there.
+fn Reheating.length(self, last: Count) -> Count { last.saturating_mul(@stretch) }

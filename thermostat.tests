@@ -1,0 +1,52 @@
+fn thermostat(reheating: Reheating?) -> Thermostat {
+  range = TemperatureRange { hot: 9.0, cold: 1.0 }
+  Thermostat.new(Settings {
+    temperatures: :given(range),
+    schedule: :linear,
+    cooling_steps: 2,
+    reheating,
+  })
+}
+
+// The temperature of each step, if new bests come at the steps that are listed.
+fn temperatures(take thermostat: Thermostat, steps: Int, bests: [Int] = []) -> List<F64> {
+  var seen = List<F64>(), last_best = 0
+  for step in 1..=steps {
+    seen.push(thermostat.temperature())
+    if bests.has(step) { last_best = step }
+    thermostat.tick(steps_since_best: step - last_best)
+  }
+
+  seen
+}
+
+test "each stall reheats to the same temperature, and cools for longer" {
+  expect temperatures(thermostat(Reheating { patience: 2 }), 12)
+    == [9.0, 5.0, 0.0, 0.0, 4.5, 3.625, 2.75, 1.875, 0.0, 0.0, 4.5, 4.0625]
+}
+
+test "a new best starts the wait again" {
+  expect temperatures(thermostat(Reheating { patience: 2 }), 7, bests: [4])
+    == [9.0, 5.0, 0.0, 0.0, 0.0, 0.0, 4.5]
+}
+
+test "even the least patience lets a cooling finish" {
+  expect temperatures(thermostat(Reheating { patience: 1, heat: 1.0, stretch: 1 }), 6)
+    == [9.0, 5.0, 0.0, 9.0, 5.0, 0.0]
+}
+
+test "a reheat is never colder than the cold end" {
+  expect temperatures(thermostat(Reheating { patience: 1, heat: 0.001 }), 5)
+    == [9.0, 5.0, 0.0, 1.0, 1.0]
+}
+
+test "the largest stretch and patience don't overflow" {
+  expect temperatures(thermostat(Reheating { patience: 1, stretch: Int.max_value() }), 5)
+    == [9.0, 5.0, 0.0, 4.5, 4.5]
+  expect temperatures(thermostat(Reheating { patience: Int.max_value() }), 5)
+    == [9.0, 5.0, 0.0, 0.0, 0.0]
+}
+
+test "with no reheating, it stays at 0" {
+  expect temperatures(thermostat(none), 3000)[2..].all(temperature => temperature == 0.0)
+}
