@@ -3,6 +3,8 @@
 
 pub module
 
+import bytes { Bytes }
+import json { Json }
 import random { Rng }
 import ./calibration
 import ./cooling
@@ -56,6 +58,7 @@ pub data Progress {
 
 // A number from the problem that can't be compared with other costs.
 pub type Fault = cost_not_finite | bad_delta
+pub Fault is Json, Bytes
 
 Fault is Shown {
   fn text(self) -> LogLine {
@@ -66,9 +69,21 @@ Fault is Shown {
   }
 }
 
+// A run without its problem. It can be written as JSON or as bytes, if the state can.
+pub type Checkpoint<State: Owned> { search: Search<State> }
+pub Checkpoint<State: Owned + Json> is Json { is_saved = true }
+pub Checkpoint<State: Owned + Bytes<For>> is Bytes
+
+// A checkpoint was made for another problem, or its answer has been changed.
+pub data Mismatch {}
+
+Mismatch is Shown {
+  fn text(self) -> LogLine { "the checkpoint's costs don't match this problem" }
+}
+
 // Everything that changes as a run advances. Nothing may be carried from one step to the next
 // outside this record, or a pause would change the result.
-type Search<State: Owned> {
+data Search<State: Owned> {
   current: State,
   running_cost: F64,
   best: State,
@@ -99,6 +114,20 @@ pub fn Run.new(
     start_cost: cost,
     rng,
     thermostat: Thermostat.new(settings),
+  }
+
+  Run { problem, search }
+}
+
+pub fn Run.checkpoint(self) -> Checkpoint<P.State> { Checkpoint { search: @search } }
+
+// Carries on from a checkpoint, exactly as the run that made it would. The saved answer is
+// confirmed with the full cost function, as any new best is.
+pub fn Run.resume(take problem: P, take checkpoint: Checkpoint<P.State>) -> Run<P> fails Mismatch {
+  search = take checkpoint.search
+  cost = problem.cost(search.best)
+  if not (cost.is_finite() and cost == search.best_cost and cost <= search.start_cost) {
+    fail Mismatch {}
   }
 
   Run { problem, search }

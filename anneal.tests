@@ -1,3 +1,5 @@
+import bytes
+import json
 import random
 import ./problems { Meter, Metered, Ring, Stairs, two_valleys }
 
@@ -21,6 +23,9 @@ fn brisk() -> Settings {
     reheating: Reheating { patience: 5 },
   }
 }
+
+// All that a run holds apart from its problem, including its random state.
+fn saved(run: Run<Ring>) -> Text { json.encode(run.checkpoint()) }
 
 test "a run that hasn't advanced answers with its start" {
   run = Run.new(two_valleys(), 1, random.new(1), steady(1.0))
@@ -72,9 +77,7 @@ test "pieces give what one call does" (costs: Costs, bias: i8, seed: u8, pieces:
   var paused = copy whole
   whole.advance(pieces.sum(Int))
   for piece in pieces { paused.advance(piece) }
-  expect paused.progress() == whole.progress()
-  expect paused.best() == whole.best() and paused.current() == whole.current()
-  expect paused.search.rng.next() == whole.search.rng.next()
+  expect saved(paused) == saved(whole)
 }
 
 test "the full cost is only asked for the start and each new best" {
@@ -226,4 +229,53 @@ test "false alarms don't put off a reheat" {
   var run = Run.new(Ring { costs: [0.0, 0.0], bias: -1.0 }, 0, random.new(1), brisk())
   run.advance(30)
   expect run.progress().reheats == 1
+}
+
+test "a run that's saved and loaded at every step carries on the same" (
+  costs: Costs,
+  bias: i8,
+  seed: u8,
+) {
+  problem = ring(costs, bias)
+  settings = Settings { ..brisk(), schedule: each(Schedule.all) }
+  var whole = Run.new(problem, 0, random.new(seed), settings)
+  var paused = copy whole
+  whole.advance(60)
+  for at in 0..60 {
+    paused.advance(1)
+    loaded = if at % 2 == 0 {
+      json.try_decode<Checkpoint<Int>>(json.encode(paused.checkpoint()))
+    } else {
+      bytes.try_decode<Checkpoint<Int>>(bytes.encode(paused.checkpoint()))
+    }
+
+    paused = Run.resume(problem, loaded else panic("a checkpoint reads back"))
+  }
+
+  expect saved(paused) == saved(whole)
+}
+
+test "a checkpoint keeps the settings and a fault" {
+  problem = Ring { costs: [2.0, 0.0 / 0.0] }
+  var run = Run.new(problem, 0, random.new(1), Settings { ..steady(1.0), reheating: none })
+  expect run.advance(1) fails :bad_delta
+  var resumed = Run.resume(problem, json.decode<Checkpoint<Int>>(saved(run)))
+  expect resumed.search.thermostat == run.search.thermostat
+  expect resumed.advance(0) fails :bad_delta
+}
+
+test "a checkpoint is refused if the problem gives its answer another cost" {
+  run = Run.new(Ring { costs: [2.0] }, 0, random.new(1))
+  other = Ring { costs: [each(1.0, 3.0, 0.0 / 0.0)] }
+  expect Run.resume(other, run.checkpoint()) fails Mismatch {}
+}
+
+test "a checkpoint is refused if its answer has been changed" {
+  text = saved(Run.new(two_valleys(), 0, random.new(1)))
+  changed = each(
+    text.replace(`"best":0`, `"best":2`),
+    text.replace(`"best":0,"best_cost":2`, `"best":2,"best_cost":5`),
+  )
+
+  expect Run.resume(two_valleys(), json.decode<Checkpoint<Int>>(changed)) fails Mismatch {}
 }

@@ -1,4 +1,6 @@
 // Works out a problem's temperatures from the sizes of some of its moves.
+import bytes { Bytes }
+import json { Json }
 import ./cooling { Count, Temperature, TemperatureRange }
 
 pub type Chance = F64 where 0.0 < it < 1.0
@@ -19,6 +21,8 @@ pub type Sampler {
   mean: F64 = 0.0,
   smallest: F64 = F64.max_value(),
 }
+
+pub Sampler is Json, Bytes
 
 pub fn Sampler.new(calibration: Calibration) -> Sampler { Sampler { calibration } }
 

@@ -1,4 +1,6 @@
 // One fall in temperature, from hot to cold, after which the temperature stays at 0.
+import bytes { Bytes }
+import json { Json }
 
 pub type Count = Int where it >= 1
 pub type Temperature = F64 where 0.0 < it <= F64.max_value()
@@ -16,6 +18,8 @@ pub type Cooling {
   pub readonly temperature: F64,
   factor: F64,  // What a geometric step multiplies by, which saves a `pow` at each one.
 }
+
+pub Cooling is Json, Bytes
 
 pub fn Cooling.new(schedule: Schedule, range: TemperatureRange, length: Count) -> Cooling {
   // The logarithms are taken apart, since cold / hot could round to 0.

@@ -1,4 +1,6 @@
 // Decides the temperature of each step. It knows nothing of states or moves.
+import bytes { Bytes }
+import json { Json }
 import ./calibration { Calibration, Sampler }
 import ./cooling { Cooling, Count, Schedule, TemperatureRange }
 
@@ -30,6 +32,8 @@ pub data Reheating {
 pub type Phase = calibrating | cooling | settling
 
 pub type Thermostat { settings: Settings, stage: Stage, pub readonly reheats: Int = 0 }
+
+pub Thermostat is Json, Bytes
 
 // The range is the first cooling's, which each reheat is measured from.
 type Stage = sampling(Sampler) | annealing(TemperatureRange, Cooling)
