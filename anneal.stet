@@ -24,7 +24,7 @@ pub type Phase = thermostat.Phase
 
 // What to optimize. The value itself holds what never changes, such as a table of distances. Keep
 // that out of the State, which is copied at each new best.
-pub trait Problem: Owned {
+pub trait Problem: Owned + Copy {
   type State: Owned + Copy
   type Move: Owned
 
@@ -43,6 +43,13 @@ pub trait Problem: Owned {
 
 // A search in progress. It's a plain value, so a copy carries on just as the original would.
 pub type Run<P: Problem> { problem: P, search: Search<P.State> }
+  claim every pub method {
+    if (old self).is_sound() {
+      @is_sound()
+        and @best_cost() <= (old self).best_cost()
+        and @start_cost() == (old self).start_cost()
+    }
+  }
 
 pub data Progress {
   steps: Int,
@@ -103,6 +110,13 @@ pub fn Run.new(
   take rng: Rng,
   settings: Settings = Settings {},
 ) -> Run<P> fails Fault {
+  claim fails == not (old problem).cost(old start).is_finite()
+  claim if succeeds {
+    result.is_sound() and result.start_cost() == (old problem).cost(old start)
+  }
+
+  claim if succeeds { identical(result.best(), old start) }
+
   cost = problem.cost(start)
   if not cost.is_finite() { fail :cost_not_finite }
 
@@ -124,6 +138,11 @@ pub fn Run.checkpoint(self) -> Checkpoint<P.State> { Checkpoint { search: @searc
 // Carries on from a checkpoint, exactly as the run that made it would. The saved answer is
 // confirmed with the full cost function, as any new best is.
 pub fn Run.resume(take problem: P, take checkpoint: Checkpoint<P.State>) -> Run<P> fails Mismatch {
+  spec resumed = Run { problem: old problem, search: (old checkpoint).search }
+
+  claim succeeds == resumed.is_sound()
+  claim if succeeds { identical(result, resumed) }
+
   search = take checkpoint.search
   cost = problem.cost(search.best)
   if not (cost.is_finite() and cost == search.best_cost and cost <= search.start_cost) {
@@ -136,8 +155,19 @@ pub fn Run.resume(take problem: P, take checkpoint: Checkpoint<P.State>) -> Run<
 // Takes this many steps, each of which proposes one move. A fault ends the run for good, so later
 // calls fail too, but its answer so far can still be read.
 pub fn Run.advance(edit self, steps: Size) fails Fault {
-  for _ in 0..steps {
-    if @search.fault is not none { break }
+  claim identical(self, (old self).advanced(steps))
+  claim fails == @has_ended()
+  claim if succeeds { @progress().steps == (old self).progress().steps + steps }
+
+  for done in 0..steps {
+    invariant identical(self, (old self).advanced(done))
+
+    if @search.fault is not none {
+      proof pieces_add_up(old self, done, steps - done)
+      proof ended_run_stays_put(self, steps - done)
+      break
+    }
+
     step(@problem, edit @search)
   }
 
@@ -226,4 +256,44 @@ fn confirm<P: Problem>(problem: P, edit search: Search<P.State>) {
     search.best_cost = cost
     search.last_best_step = search.steps
   }
+}
+
+// The claims above are written in terms of these definitions, which are never compiled.
+
+pub spec fn Run.start_cost(self) -> F64 { @search.start_cost }
+
+pub spec fn Run.has_ended(self) -> Bool { @search.fault is not none }
+
+// The answer costs what the run says it does, and that's no more than the start did.
+pub spec fn Run.is_sound(self) -> Bool {
+  @best_cost().is_finite()
+    and @problem.cost(@best()) == @best_cost()
+    and @best_cost() <= @start_cost()
+}
+
+// The run after this many steps, taken one at a time.
+pub spec fn Run.advanced(self, steps: Int) -> Run<P> {
+  if steps <= 0 { self } else { stepped(@advanced(steps - 1)) }
+}
+
+fn stepped<P: Problem>(run: Run<P>) -> Run<P> {
+  var next = copy run
+  if next.search.fault is none { step(next.problem, edit next.search) }
+  next
+}
+
+pub proof fn pieces_add_up<P: Problem>(run: Run<P>, first: Int, second: Int) {
+  require first >= 0, second >= 0
+
+  claim identical(run.advanced(first).advanced(second), run.advanced(first + second))
+
+  if second > 0 { pieces_add_up(run, first, second - 1) }
+}
+
+proof fn ended_run_stays_put<P: Problem>(run: Run<P>, steps: Int) {
+  require run.has_ended()
+
+  claim identical(run.advanced(steps), run)
+
+  if steps > 0 { ended_run_stays_put(run, steps - 1) }
 }
