@@ -47,3 +47,6 @@ pub fn Cooling.tick(edit self) {
     :linear => @range.cold + (@range.hot - @range.cold) * (F64(@length - @age) / F64(@length))
   }
 }
+
+// How long it has been at 0, which is negative while it's still cooling.
+pub spec fn Cooling.steps_settled(self) -> Int { @age - @length }

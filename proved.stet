@@ -72,3 +72,15 @@ pub fn advance_both_ways(
 
   (whole, paused)
 }
+
+// A step only pays for the full cost if its move's delta says that it leads to a new best.
+pub fn one_step(edit run: Run<Unknown>) {
+  spec before_step = (old run).progress()
+
+  claim User.cost.calls.size <= 1
+  claim before User.cost(_) {
+    last User.delta returned delta and before_step.running_cost + delta < before_step.best_cost
+  }
+
+  run.advance(1) catch _ {}
+}

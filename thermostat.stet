@@ -68,6 +68,18 @@ pub fn Thermostat.observe(edit self, delta: F64, cost: F64) {
 
 // Ends a step.
 pub fn Thermostat.tick(edit self, steps_since_best: Int) {
+  // A cooling is never cut short, and a run that's still finding new bests is left alone.
+  claim if @reheats != old @reheats { (old self).phase() == :settling and steps_since_best > 0 }
+
+  // A run is reheated exactly when it has settled, and found nothing, for as long as its patience.
+  claim (@reheats != old @reheats)
+    == (@settings.reheating is some(rule)
+      and old @stage is :annealing(_, was)
+      and was.steps_settled() + 1 >= rule.patience
+      and steps_since_best >= rule.patience)
+
+  claim if @reheats != old @reheats { @phase() == :cooling and @temperature() > 0.0 }
+
   match edit @stage {
     :sampling(sampler) => if sampler.range() is some(range) {
       @stage = first_cooling(@settings, range)
