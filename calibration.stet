@@ -46,6 +46,14 @@ pub fn Sampler.range(self) -> TemperatureRange? {
   TemperatureRange { hot, cold: min(cold, hot) }  // Rounding could put them out of order.
 }
 
+// Takes note of a move that was proposed after a cooling had ended. If it's a small improvement,
+// the range wasn't cold enough for it. That happens when moves near the start are far larger than
+// those near a good answer.
+pub fn Calibration.extend(self, edit range: TemperatureRange, delta: F64, cost: F64) {
+  if delta >= 0.0 or is_rounding_noise(delta, cost) { return }
+  range.cold = min(range.cold, temperature_for(-delta, @cold_acceptance))
+}
+
 // A move that changes nothing often has a delta such as 1e-16. To take that as the smallest size
 // would spend most of the cooling on temperatures at which nothing happens.
 fn is_rounding_noise(delta: F64, cost: F64) -> Bool {

@@ -35,7 +35,7 @@ pub type Thermostat { settings: Settings, stage: Stage, pub readonly reheats: In
 
 pub Thermostat is Json, Bytes
 
-// The range is the first cooling's, which each reheat is measured from.
+// The range is what each reheat is measured from, and its hot end is the first cooling's.
 type Stage = sampling(Sampler) | annealing(TemperatureRange, Cooling)
 
 pub fn Thermostat.new(settings: Settings) -> Thermostat {
@@ -63,7 +63,13 @@ pub fn Thermostat.phase(self) -> Phase {
 
 // Takes note of a move that was proposed from a state of this cost.
 pub fn Thermostat.observe(edit self, delta: F64, cost: F64) {
-  if edit @stage is :sampling(sampler) { sampler.add(delta, cost) }
+  match edit @stage {
+    :sampling(sampler) => sampler.add(delta, cost)
+    :annealing(range, cooling) => if cooling.is_done()
+        and @settings.temperatures is :calibrated(calibration) {
+      calibration.extend(edit range, delta, cost)
+    }
+  }
 }
 
 // Ends a step.
@@ -104,8 +110,8 @@ fn Reheating.has_stalled(self, cooling: Cooling, steps_since_best: Int) -> Bool 
   cooling.has_settled_for(@patience) and steps_since_best >= @patience
 }
 
-fn Reheating.range(self, first: TemperatureRange) -> TemperatureRange {
-  TemperatureRange { hot: max(first.hot * @heat, first.cold), cold: first.cold }
+fn Reheating.range(self, whole: TemperatureRange) -> TemperatureRange {
+  TemperatureRange { hot: max(whole.hot * @heat, whole.cold), cold: whole.cold }
 }
 
 // No run gets to the end of the longest cooling that an Int can count, so nothing is lost there.

@@ -50,3 +50,33 @@ test "the largest stretch and patience don't overflow" {
 test "with no reheating, it stays at 0" {
   expect temperatures(thermostat(none), 3000)[2..].all(temperature => temperature == 0.0)
 }
+
+// The first reheat's range, if a move with this delta is proposed at the given step. Step 1 is the
+// only sample, steps 2 and 3 cool, and step 4 settles.
+fn range_after(temperatures: Temperatures, delta: F64, at: Int) -> TemperatureRange {
+  reheating = Reheating { patience: 1 }
+  var heater = Thermostat.new(Settings { temperatures, cooling_steps: 2, reheating }), step = 1
+  while heater.reheats == 0 {
+    heater.observe(if step == at { delta } else { 1000.0 }, cost: 1.0)
+    heater.tick(steps_since_best: step)
+    step += 1
+  }
+
+  :annealing(range, _) = heater.stage else panic("it has been reheated")
+  range
+}
+
+test "only a small improvement after the cooling lowers the cold end" {
+  calibrated = Temperatures.calibrated(Calibration { samples: 1 })
+  first = range_after(calibrated, 1000.0, at: 4)
+  lowered = range_after(calibrated, -1.0, at: 4)
+  expect lowered.hot == first.hot and (lowered.cold * 1000.0 - first.cold).abs() < 1e-9
+
+  expect range_after(calibrated, each(1.0, -5000.0, -1e-16), at: 4) == first
+  expect range_after(calibrated, -1.0, at: 3) == first
+}
+
+test "temperatures that were given are never changed" {
+  range = TemperatureRange { hot: 900.0, cold: 100.0 }
+  expect range_after(:given(range), -1.0, at: 3) == range
+}

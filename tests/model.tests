@@ -11,6 +11,7 @@ data Plain {
   place: Int = 0,
   best: Int = 0,
   sizes: List<F64> = [],
+  late_gains: List<F64> = [],  // The improvements that were made after a cooling had ended.
   reheats: Int = 0,
   cycle: List<Bool> = [],  // For each step since the last cooling began, whether it found a best.
 }
@@ -24,7 +25,7 @@ fn Plain.length(self) -> Int { first_length * 2.pow(@reheats) }
 fn Plain.temperature(self) -> F64 {
   if @sizes.size < samples or @cycle.size >= @length() { return 0.0 }
 
-  cold = @sizes.sorted()[0] / 1e9.ln()
+  cold = (@sizes + @late_gains).sorted()[0] / 1e9.ln()
   first = @sizes.sum() / F64(samples) / 2.0.ln()
   hot = if @reheats == 0 { first } else { first / 2.0 }
   done = F64(@cycle.size) / F64(@length())
@@ -40,6 +41,7 @@ fn Plain.step(edit self) {
   if @ring.propose(@place, edit @rng) is some(next) {
     rise = @ring.costs[next] - @ring.costs[@place]
     if is_calibrating and rise != 0.0 { @sizes.push(rise.abs()) }
+    if @cycle.size >= @length() and rise < 0.0 { @late_gains.push(-rise) }
 
     // A hopeless move gets no draw, which has to match for the two to see the same numbers.
     is_hopeless = rise / temperature > 37.0
