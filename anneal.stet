@@ -88,21 +88,23 @@ Mismatch is Shown {
   fn text(self) -> LogLine { "the checkpoint's costs don't match this problem" }
 }
 
+type Cost = F64 where it.is_finite()
+
 // Everything that changes as a run advances. Nothing may be carried from one step to the next
 // outside this record, or a pause would change the result.
 data Search<State: Owned> {
   current: State,
-  running_cost: F64,
+  running_cost: Cost,
   best: State,
-  best_cost: F64,
-  start_cost: F64,
+  best_cost: Cost,
+  start_cost: Cost,
   rng: Rng,
   thermostat: Thermostat,
-  steps: Int = 0,
-  accepted: Int = 0,
-  last_best_step: Int = 0,
+  steps: Size = 0,
+  accepted: Size = 0,
+  last_best_step: Size = 0,
   fault: Fault? = none,
-}
+} where last_best_step <= steps
 
 pub fn Run.new(
   take problem: P,
@@ -145,9 +147,7 @@ pub fn Run.resume(take problem: P, take checkpoint: Checkpoint<P.State>) -> Run<
 
   search = take checkpoint.search
   cost = problem.cost(search.best)
-  if not (cost.is_finite() and cost == search.best_cost and cost <= search.start_cost) {
-    fail Mismatch {}
-  }
+  if cost != search.best_cost or cost > search.start_cost { fail Mismatch {} }
 
   Run { problem, search }
 }
@@ -266,9 +266,7 @@ pub spec fn Run.has_ended(self) -> Bool { @search.fault is not none }
 
 // The answer costs what the run says it does, and that's no more than the start did.
 pub spec fn Run.is_sound(self) -> Bool {
-  @best_cost().is_finite()
-    and @problem.cost(@best()) == @best_cost()
-    and @best_cost() <= @start_cost()
+  @problem.cost(@best()) == @best_cost() and @best_cost() <= @start_cost()
 }
 
 // The run after this many steps, taken one at a time.

@@ -279,3 +279,20 @@ test "a checkpoint is refused if its answer has been changed" {
 
   expect Run.resume(two_valleys(), json.decode<Checkpoint<Int>>(changed)) fails Mismatch {}
 }
+
+test "a checkpoint with an impossible number isn't read" {
+  (field, bad) = each(
+    ("steps", "-1"),
+    ("last_best_step", "9"),
+    ("running_cost", `"NaN"`),
+    ("count", "-1"),
+    ("mean", `"NaN"`),
+    ("smallest", "-1"),
+  )
+
+  text = saved(Run.new(two_valleys(), 0, random.new(1)))
+  (head, rest) = text.cut_text("\"{field}\":")
+  value_and_tail = rest else panic("the field is saved")
+  tail = value_and_tail[value_and_tail.find_in(ascii_set(",}")) else panic("the value ends")..]
+  expect json.try_decode<Checkpoint<Int>>("{head}\"{field}\":{bad}{tail}") is none
+}

@@ -15,11 +15,13 @@ pub data Calibration {
   cold_acceptance: Chance = 1e-9,
 } where cold_acceptance <= hot_acceptance
 
+type Magnitude = F64 where 0.0 <= it <= F64.max_value()
+
 pub type Sampler {
   calibration: Calibration,
-  count: Int = 0,
-  mean: F64 = 0.0,
-  smallest: F64 = F64.max_value(),
+  count: Size = 0,
+  mean: Magnitude = 0.0,
+  smallest: Magnitude = F64.max_value(),
 }
 
 pub Sampler is Json, Bytes

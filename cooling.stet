@@ -14,7 +14,7 @@ pub type Cooling {
   schedule: Schedule,
   range: TemperatureRange,
   pub readonly length: Count,
-  age: Int = 0,
+  age: Size = 0,
   pub readonly temperature: F64,
   factor: F64,  // What a geometric step multiplies by, which saves a `pow` at each one.
 }
@@ -44,7 +44,7 @@ pub fn Cooling.tick(edit self) {
 
   @temperature = match @schedule {
     :geometric => @temperature * @factor
-    :linear => @range.cold + (@range.hot - @range.cold) * (F64(@length - @age) / F64(@length))
+    :linear => @range.hot - (@range.hot - @range.cold) * (F64(@age) / F64(@length))
   }
 }
 

@@ -27,3 +27,8 @@ test "cooling never warms up or leaves its range, even at the ends of the floats
   expect seen.reversed().is_sorted()
   expect seen[..length].all(temperature => temperature >= range.cold)
 }
+
+test "a very long linear cooling from the hottest temperature stays finite" {
+  range = TemperatureRange { hot: F64.max_value(), cold: 3.0 * 2.0.powi(970) }
+  expect temperatures(Cooling.new(:linear, range, Int.max_value()), 2)[1] <= range.hot
+}

@@ -31,7 +31,7 @@ pub data Reheating {
 // worse.
 pub type Phase = calibrating | cooling | settling
 
-pub type Thermostat { settings: Settings, stage: Stage, pub readonly reheats: Int = 0 }
+pub type Thermostat { settings: Settings, stage: Stage, pub readonly reheats: Size = 0 }
 
 pub Thermostat is Json, Bytes
 
