@@ -296,3 +296,30 @@ test "a checkpoint with an impossible number isn't read" {
   tail = value_and_tail[value_and_tail.find_in(ascii_set(",}")) else panic("the value ends")..]
   expect json.try_decode<Checkpoint<Int>>("{head}\"{field}\":{bad}{tail}") is none
 }
+
+// The state is a row of switches, each of which costs 1 while it's on.
+data Switches {}
+
+Switches is Problem {
+  State = List<Bool>
+  Move = Int
+
+  fn cost(self, row: List<Bool>) -> F64 { F64(row.count(is_on => is_on)) }
+  fn propose(self, row: List<Bool>, edit rng: random.Rng) -> Int? { rng.below(row.size) }
+
+  fn delta(self, row: List<Bool>, at: Int) -> F64 {
+    if row[at] { -1.0 } else { 1.0 }
+  }
+
+  fn apply(self, edit row: List<Bool>, take at: Int) { row[at] = not row[at] }
+}
+
+// This takes a moment. If a step or a pause copied the state, it would move a terabyte and run out
+// of time.
+test "a large state isn't copied by an ordinary step, a reheat or a pause" {
+  settings = Settings { cooling_steps: 100, reheating: Reheating { patience: 1, stretch: 1 } }
+  var run = Run.new(Switches {}, List.filled(10_000_000, false), random.new(1), settings)
+  for _ in 0..100_000 { run.advance(1) }
+  expect run.progress().accepted > 1000 and run.progress().reheats > 900
+  expect run.best_cost() == 0.0
+}
