@@ -1,7 +1,7 @@
 # Notes
 
 ## Open questions
-- **May the package correct drift by itself?** A running cost that has drifted upward can hide a new best. Only the full cost function could show that, and the spec says that other steps pay only for the move. So the package never calls it on a timer or at a reheat, and a user whose deltas are rough has to ask for a correction.
+- **May the package correct drift by itself?** A running cost that has drifted upward can hide a new best. Only the full cost function could show that, and the spec says that other steps pay only for the move. So the package never calls it on a timer or at a reheat, and a user whose deltas are rough has to call `resync`.
 - **What does "a new best is confirmed" cost when it's a false alarm?** We take a step that looks like a new best to be one that may call the full cost function, whether or not it turns out to be one.
 
 ## Rules that must always hold
@@ -11,3 +11,12 @@
 4. A run that I copy, or save and load, carries on exactly as the original would.
 5. A step that doesn't look like a new best never calls my full cost function, and never copies my state.
 6. A run always gets to cool down before it's reheated, and one that has stalled is reheated.
+
+## Other rules
+- A state that only ties with the best doesn't replace it.
+- A false alarm corrects the running cost, and doesn't count as progress toward putting off a reheat.
+- Calibration ignores forbidden moves, and changes of at most 16 epsilons (about 4e-15) of the cost, which it takes to be rounding. A run that meets no other moves stays in the calibrating phase.
+- A move that would overflow the running cost is forbidden if it goes upward, and is a fault if it goes downward.
+- A reheat never starts below the cold end.
+- After a fault, every `advance` and `resync` fails the same way and changes nothing, even in a resumed run. The step that met the fault is counted.
+- A checkpoint keeps its run's settings. `resume` confirms only the saved answer's cost, so it can't notice another problem that gives that state the same cost.

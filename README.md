@@ -1,2 +1,102 @@
 # anneal
-Simulated annealing over any state and moves, which can pause anywhere and never returns something worse than its start.
+Simulated annealing over any state and moves. You describe the problem, and it calibrates the temperature, cools, and reheats when progress stalls. A run can pause after any step, and its answer is never worse than its start. It doesn't promise to find the optimum.
+
+Add it with `stet add PATH/TO/anneal local/anneal`. This program splits some weights into two even piles:
+
+```stet
+import local/anneal { Problem, Run }
+import random { Rng }
+
+data Weights { grams: List<F64> }
+data Piles { sides: List<F64>, gap: F64 }  // Each weight's side is 1 or -1.
+
+Weights is Problem {
+  State = Piles
+  Move = Int  // The weight that changes sides.
+
+  fn cost(self, piles: Piles) -> F64 {
+    var gap = 0.0
+    for at, side in piles.sides { gap += side * @grams[at] }
+    gap.abs()
+  }
+
+  fn propose(self, _piles: Piles, edit rng: Rng) -> Int? { rng.below(@grams.size) }
+
+  fn delta(self, piles: Piles, at: Int) -> F64 {
+    (piles.gap - 2.0 * piles.sides[at] * @grams[at]).abs() - piles.gap.abs()
+  }
+
+  fn apply(self, edit piles: Piles, take at: Int) {
+    piles.gap -= 2.0 * piles.sides[at] * @grams[at]
+    piles.sides[at] = -piles.sides[at]
+  }
+}
+
+fn main() {
+  weights = Weights { grams: [31.0, 47.0, 12.0, 88.0, 64.0, 23.0, 59.0, 70.0] }
+  start = Piles { sides: List.filled(weights.grams.size, 1.0), gap: weights.grams.sum() }
+  var run = Run.new(weights, start, random.new(42))
+  run.advance(20_000)
+  Console.print("{run.best().sides} differ by {run.best_cost()}")
+}
+```
+
+demo/main.stet improves a school's timetable, and saves and resumes the run on the way.
+
+## Your problem
+| Function | What it does | When it's called |
+|-|-|-|
+| `cost` | Gives a state's full cost, which has to be finite. Lower is better. | For the start, for a step that looks like a new best, and by `resync` and `resume` |
+| `propose` | Picks a move with the run's `rng`, or returns none to pass. | Once for each step |
+| `delta` | Says how much the move would add to the cost. Infinity forbids it. | For each move |
+| `apply` | Makes the move. | For each move that's accepted |
+
+The state is copied at each new best, so keep what never changes in the problem. For a rule that a state may break on the way, use a finite penalty. Pauses are exact as long as these functions are deterministic.
+
+## A run
+| Call | What it does |
+|-|-|
+| `Run.new(problem, start, rng)` | Starts a run. A fourth argument gives its `Settings`. |
+| `advance(steps)` | Takes that many steps. To report progress or keep to a deadline, call it in a loop. |
+| `best()`, `best_cost()` | The answer so far, and its full cost. |
+| `current()`, `problem()` | Where the search is now, and the problem that you gave it. |
+| `progress()` | `steps`, `accepted`, `last_best_step`, `start_cost`, `best_cost`, `running_cost`, `temperature`, `phase` and `reheats`. |
+| `resync()` | Corrects the running cost with the full cost. Deltas that drift upward can hide a new best, so call it now and then if yours are only estimates. |
+| `checkpoint()` | The run without its problem, which `json.encode` or `bytes.encode` can write if they can write your state. |
+| `Run.resume(problem, checkpoint)` | Carries on. It fails with `Mismatch` if the problem gives the saved answer another cost. |
+
+A run fails with a `Fault` at a full cost that isn't finite, or a delta that's NaN or minus infinity. That ends it, but `best()` still has its answer.
+
+## Temperatures
+A move that's no worse is always accepted, and a worse one with a chance of e^(-delta / temperature). A run has three phases, and the steps of each count toward `advance`.
+1. **Calibrating.** It takes only moves that are no worse, until it has measured enough that change the cost. Their mean size sets the hot end, and their smallest the cold end.
+2. **Cooling.** The temperature falls from hot to cold.
+3. **Settling.** The temperature is 0. If that finds improvements too small for a calibrated cold end, later coolings go colder. Once new bests stop coming, the run is reheated where it stands, and cools again for longer.
+
+| Setting | Default | Meaning |
+|-|-|-|
+| `temperatures` | `:calibrated(Calibration {})` | Or `:given(TemperatureRange { hot, cold })`, which skips calibration |
+| `schedule` | `:geometric` | Or `:linear` |
+| `cooling_steps` | 10,000 | The length of the first cooling |
+| `reheating` | `Reheating {}` | Or `none` |
+| `Calibration.samples` | 200 | How many moves to measure |
+| `Calibration.hot_acceptance` | 0.5 | The first chance of accepting a worse move of the mean size. Lower it to polish a good start |
+| `Calibration.cold_acceptance` | 1e-9 | The last chance of accepting one of the smallest size. It can't be above `hot_acceptance` |
+| `Reheating.patience` | 1,000 | How many settling steps in a row with no new best are a stall |
+| `Reheating.heat` | 0.5 | The temperature after a reheat, as a fraction of the first |
+| `Reheating.stretch` | 2 | How many times longer each cooling is than the last |
+
+The defaults suit a run of unknown length. If you know your budget, spend most of it on one cooling, as in `Settings { cooling_steps: 9_000_000 }` for ten million steps.
+
+bench/main.stet places the parts of a circuit. With 1,024 parts, 100 million steps took about 4 seconds on one core.
+
+## What's proved
+These are proved for a problem whose four functions can be any that are deterministic and return, with an Int standing for a state or a move (proved.stet).
+- After any advances, resyncs, faults and resumed checkpoints, the answer's full cost is no more than the start's, however wrong the deltas are.
+- `best_cost()` is the full cost of `best()`, and no call on a run raises it.
+- Advancing in any pieces leaves the whole run, including its random state, exactly as one call of the same total length does.
+- A step calls the full cost function at most once, and only if its delta puts the running cost below the best.
+
+It's also proved that the rule for reheating never cuts a cooling short, and reheats exactly when the run has settled with no new best for as long as its patience. The count of steps since a new best, which that rule is given, is only tested.
+
+Also only tested: the chance of accepting a move, the calibrated temperatures, the schedules, that a better state is kept when it's reached, that ordinary steps don't copy the state, and that a checkpoint reads back from JSON and bytes. tests/model.tests compares each step with a plain annealer. The ranges of the settings are checked at run time, where a bad one panics.
