@@ -1,27 +1,12 @@
 import bytes
 import json
 import random
-import ./problems { Meter, Metered, Ring, Stairs, two_valleys }
+import ./problems { Meter, Metered, Ring, Stairs, brisk, steady, two_valleys }
 
 type Costs = List<i8> where it.size > 0
 
 fn ring(costs: Costs, bias: i8) -> Ring {
   Ring { costs: costs.map(cost => F64(cost) / 10.0), bias: F64(bias) / 10.0 }
-}
-
-// Holds one temperature for longer than any test runs.
-fn steady(temperature: F64) -> Settings {
-  range = TemperatureRange { hot: temperature, cold: temperature }
-  Settings { temperatures: :given(range), cooling_steps: Int.max_value() }
-}
-
-// Gets through every phase within a few dozen steps.
-fn brisk() -> Settings {
-  Settings {
-    temperatures: :calibrated(Calibration { samples: 5 }),
-    cooling_steps: 20,
-    reheating: Reheating { patience: 5 },
-  }
 }
 
 // All that a run holds apart from its problem, including its random state.

@@ -1,6 +1,21 @@
-// Small problems for the tests to share.
+// Small problems and settings for the tests to share.
 import random { Rng }
-import ./anneal { Problem }
+import ./anneal { Calibration, Problem, Reheating, Settings, TemperatureRange }
+
+// Holds one temperature for longer than any test runs.
+pub fn steady(temperature: F64) -> Settings {
+  range = TemperatureRange { hot: temperature, cold: temperature }
+  Settings { temperatures: :given(range), cooling_steps: Int.max_value() }
+}
+
+// Gets through every phase within a few dozen steps.
+pub fn brisk() -> Settings {
+  Settings {
+    temperatures: :calibrated(Calibration { samples: 5 }),
+    cooling_steps: 20,
+    reheating: Reheating { patience: 5 },
+  }
+}
 
 // A ring of places, each with a cost. A move goes to a neighbor, and its delta is wrong by `bias`.
 pub data Ring { costs: List<F64>, bias: F64 = 0.0 } where costs.size > 0
