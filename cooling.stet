@@ -18,12 +18,20 @@ pub type Cooling {
   pub readonly temperature: F64,
   factor: F64,  // What a geometric step multiplies by, which saves a `pow` at each one.
 }
+  // A checkpoint is tested against these as it's read.
+  claim 0.0 <= @temperature <= @range.hot
+  claim 0.0 <= @factor <= 1.0
+  claim @age < @length or @temperature == 0.0
 
 pub Cooling is Json, Bytes
 
+// The prover can't follow `ln` and `exp`, so this is checked once for each cooling.
+type Factor = F64 where 0.0 <= it <= 1.0
+
 pub fn Cooling.new(schedule: Schedule, range: TemperatureRange, length: Count) -> Cooling {
-  // The logarithms are taken apart, since cold / hot could round to 0.
-  factor = ((range.cold.ln() - range.hot.ln()) / F64(length)).exp()
+  // The logarithms are taken apart, since cold / hot could round to 0. Nothing promises that two
+  // close ones are in order after rounding.
+  factor: Factor = min(((range.cold.ln() - range.hot.ln()) / F64(length)).exp(), 1.0)
   Cooling { schedule, range, length, temperature: range.hot, factor }
 }
 
@@ -36,16 +44,16 @@ pub fn Cooling.has_settled_for(self, steps: Count) -> Bool {
 
 // Moves on to the next step's temperature.
 pub fn Cooling.tick(edit self) {
-  @age += 1
-  if @is_done() {
-    @temperature = 0.0
-    return
+  claim if @schedule == :geometric { @temperature <= old @temperature }
+
+  age = @age + 1
+  @temperature = match @schedule {
+    _ if age >= @length => 0.0
+    :geometric => @temperature * @factor
+    :linear => @range.hot - (@range.hot - @range.cold) * (F64(age) / F64(@length))
   }
 
-  @temperature = match @schedule {
-    :geometric => @temperature * @factor
-    :linear => @range.hot - (@range.hot - @range.cold) * (F64(@age) / F64(@length))
-  }
+  @age = age
 }
 
 // How long it has been at 0, which is negative while it's still cooling.

@@ -40,3 +40,62 @@ test "a run that had ended in the first release has still ended" {
   expect resumed.advance(1) fails :bad_delta
   expect json.encode(resumed.checkpoint()) == json.encode(fresh.checkpoint())
 }
+
+// Whether one of those checkpoints is still read with another value at this path in its JSON.
+fn is_read_with(name: Str, path: Str, value: Str) -> Bool {
+  var tree = json.decode<json.Tree>(old_file("{name}.json"))
+  other = json.decode<json.Tree>(value)
+  _ = tree.edit_at("search.{path}".split('.').list(), field => { field = other })
+    else panic("the field is saved")
+  json.try_decode<Checkpoint<Int>>(tree.json()) is not none
+}
+
+const cooling = "thermostat.stage.annealing.1"
+
+test "a checkpoint's temperature has to be from 0 to its cooling's hot end" {
+  expect is_read_with("reheated", "{cooling}.temperature", each("0", "2"))
+  expect not is_read_with(
+    "reheated",
+    "{cooling}.temperature",
+    each(`"NaN"`, "-5", "2.1", `"Infinity"`),
+  )
+}
+
+test "a checkpoint that's settling has to be at 0" {
+  expect not is_read_with("settling", "{cooling}.temperature", "1")
+  expect is_read_with("cooling", "{cooling}.age", "6")
+  expect not is_read_with("cooling", "{cooling}.length", "7")
+}
+
+test "a checkpoint whose cooling would warm up isn't read" {
+  expect is_read_with("cooling", "{cooling}.factor", each("0", "1"))
+  expect not is_read_with("cooling", "{cooling}.factor", each("2", "1.000001", "-0.5", `"NaN"`))
+}
+
+test "bytes are tested as JSON is" {
+  // These are the checkpoint's temperature and its factor.
+  good: F64 = each(1.093241979429725, 0.829682560156906)
+  bad: F64 = each(0.0 / 0.0, -5.0, 5.0)
+  with_number = old_file("cooling.bin").replace(good.bits().le_bytes(), bad.bits().le_bytes())
+  expect bytes.try_decode<Checkpoint<Int>>(with_number) is none
+}
+
+type Costs = List<F64> where 1 <= it.size <= 6 and it[0].is_finite()
+
+// What a reader refuses mustn't include anything that a run can write.
+test "a checkpoint reads back, whatever its settings and costs" (
+  settings: Settings,
+  costs: Costs,
+  seed: u8,
+) {
+  problem = Ring { costs }
+  var run = Run.new(problem, 0, random.new(seed), settings)
+  for _ in 0..20 {
+    run.advance(1) catch _ {}
+    (text, data) = (json.encode(run.checkpoint()), bytes.encode(run.checkpoint()))
+    from_text = Run.resume(problem, json.decode<Checkpoint<Int>>(text))
+    from_data = Run.resume(problem, bytes.try_decode<Checkpoint<Int>>(data) else panic("it's read"))
+    expect bytes.encode(from_text.checkpoint()) == data
+    expect json.encode(from_data.checkpoint()) == text
+  }
+}
