@@ -92,7 +92,7 @@ type Cost = F64 where it.is_finite()
 
 // Everything that changes as a run advances. Nothing may be carried from one step to the next
 // outside this record, or a pause would change the result.
-data Search<State: Owned> {
+type Search<State: Owned> {
   current: State,
   running_cost: Cost,
   best: State,
@@ -105,6 +105,12 @@ data Search<State: Owned> {
   last_best_step: Size = 0,
   fault: Fault? = none,
 } where last_best_step <= steps
+  // A checkpoint is tested against these as it's read.
+  claim @accepted <= @steps
+  claim @thermostat.steps_counted() <= @steps
+
+pub Search<State: Owned + Json> is Json
+pub Search<State: Owned + Bytes<For>> is Bytes
 
 pub fn Run.new(
   take problem: P,
@@ -214,6 +220,8 @@ fn step<P: Problem>(problem: P, edit search: Search<P.State>) {
 }
 
 fn try_move<P: Problem>(problem: P, edit search: Search<P.State>) {
+  proved require search.accepted < search.steps, search.thermostat.steps_counted() < search.steps
+
   move = problem.propose(search.current, edit search.rng) else return
   delta = problem.delta(search.current, move)
   next_cost = search.running_cost + delta

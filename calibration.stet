@@ -19,10 +19,11 @@ type Magnitude = F64 where 0.0 <= it <= F64.max_value()
 
 pub type Sampler {
   calibration: Calibration,
-  count: Size = 0,
+  pub readonly count: Size = 0,
   mean: Magnitude = 0.0,
   smallest: Magnitude = F64.max_value(),
 }
+  claim @count > 0 or @mean == 0.0  // Otherwise the first sample could overflow the mean.
 
 pub Sampler is Json, Bytes
 

@@ -12,9 +12,9 @@ pub type Schedule = geometric | linear
 
 pub type Cooling {
   schedule: Schedule,
-  range: TemperatureRange,
+  pub readonly range: TemperatureRange,
   pub readonly length: Count,
-  age: Size = 0,
+  pub readonly age: Size = 0,
   pub readonly temperature: F64,
   factor: F64,  // What a geometric step multiplies by, which saves a `pow` at each one.
 }

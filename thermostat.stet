@@ -32,6 +32,11 @@ pub data Reheating {
 pub type Phase = calibrating | cooling | settling
 
 pub type Thermostat { settings: Settings, stage: Stage, pub readonly reheats: Size = 0 }
+  // No cooling is hotter than the first, and temperatures that were given are never changed.
+  claim if @stage is :annealing(whole, cooling) { cooling.range.hot <= whole.hot }
+  claim if @settings.temperatures is :given(given) {
+    @stage is :annealing(whole, _) and whole == given
+  }
 
 pub Thermostat is Json, Bytes
 
@@ -58,6 +63,14 @@ pub fn Thermostat.phase(self) -> Phase {
   match @stage {
     :sampling(_) => :calibrating
     :annealing(_, cooling) => if cooling.is_done() { :settling } else { :cooling }
+  }
+}
+
+// It has taken at least this many steps, since each sample, reheat and step of a cooling takes one.
+pub fn Thermostat.steps_counted(self) -> Int {
+  match @stage {
+    :sampling(sampler) => @reheats + sampler.count
+    :annealing(_, cooling) => @reheats + cooling.age
   }
 }
 

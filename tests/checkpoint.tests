@@ -72,6 +72,28 @@ test "a checkpoint whose cooling would warm up isn't read" {
   expect not is_read_with("cooling", "{cooling}.factor", each("2", "1.000001", "-0.5", `"NaN"`))
 }
 
+test "a checkpoint can't count more of anything than its steps allow" {
+  (name, path, most) = each(
+    ("cooling", "accepted", 12),
+    ("cooling", "last_best_step", 12),
+    ("cooling", "{cooling}.age", 12),
+    ("calibrating", "thermostat.stage.sampling.count", 3),
+    ("reheated", "thermostat.reheats", 30),  // Its latest cooling took 15 of its 45 steps.
+  )
+
+  expect is_read_with(name, path, "{most}") and not is_read_with(name, path, "{most + 1}")
+}
+
+test "a checkpoint with a mean of no samples isn't read" {
+  expect not is_read_with("calibrating", "thermostat.stage.sampling.count", "0")
+}
+
+test "a checkpoint can't be hotter than its first cooling, or than it was told to be" {
+  expect is_read_with("reheated", "{cooling}.range.hot", "4")
+  expect not is_read_with("reheated", "{cooling}.range.hot", "4.1")
+  expect not is_read_with("ended", "thermostat.stage.annealing.0.hot", "2")
+}
+
 test "bytes are tested as JSON is" {
   // These are the checkpoint's temperature and its factor.
   good: F64 = each(1.093241979429725, 0.829682560156906)
