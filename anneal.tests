@@ -75,6 +75,27 @@ test "the full cost is only asked for the start and each new best" {
   expect bests >= 2 and Meter.full_cost.calls.size == 1 + bests
 }
 
+test "a long call pays once for each move, through calibration, cooling and reheats" {
+  var run = Run.new(Metered { ring: two_valleys() }, 4, random.new(1), brisk())
+  run.advance(5000)
+  end = run.progress()
+  expect end.reheats > 5 and 0 < end.accepted < 5000
+  expect Meter.propose.calls.size == 5000 and Meter.delta.calls.size == 5000
+  expect Meter.apply.calls.size == end.accepted
+  expect Meter.full_cost.calls.size == 1  // It started at the lowest place.
+}
+
+test "a resync and a resume each pay for one full cost, and reading a run is free" {
+  problem = Metered { ring: two_valleys() }
+  var run = Run.new(problem, 0, random.new(1))
+  run.resync()
+  expect Meter.full_cost.calls.size == 2
+
+  run = Run.resume(problem, run.checkpoint())
+  expect run.best_cost() == 2.0 and run.progress().best_cost == 2.0
+  expect Meter.full_cost.calls.size == 3 and Meter.propose never called
+}
+
 test "a false alarm corrects the running cost" {
   var run = Run.new(Ring { costs: [0.0, 1.0], bias: -2.0 }, 0, random.new(1), steady(1.0))
   run.advance(1)

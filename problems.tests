@@ -53,9 +53,12 @@ pub Stairs is Problem {
 
 pub port Meter {
   full_cost()
+  propose()
+  delta()
+  apply()
 }
 
-// A Ring that reports each call of its full cost function.
+// A Ring that reports each call of its functions.
 pub data Metered { ring: Ring }
 
 pub Metered is Problem {
@@ -67,7 +70,18 @@ pub Metered is Problem {
     @ring.cost(place)
   }
 
-  fn propose(self, place: Int, edit rng: Rng) -> Int? { @ring.propose(place, edit rng) }
-  fn delta(self, place: Int, next: Int) -> F64 { @ring.delta(place, next) }
-  fn apply(self, edit place: Int, take next: Int) { place = next }
+  fn propose(self, place: Int, edit rng: Rng) -> Int? {
+    Meter.propose()
+    @ring.propose(place, edit rng)
+  }
+
+  fn delta(self, place: Int, next: Int) -> F64 {
+    Meter.delta()
+    @ring.delta(place, next)
+  }
+
+  fn apply(self, edit place: Int, take next: Int) {
+    Meter.apply()
+    place = next
+  }
 }

@@ -73,9 +73,15 @@ pub fn advance_both_ways(
   (whole, paused)
 }
 
-// A step only pays for the full cost if its move's delta says that it leads to a new best.
+// A step pays for one move, and only pays for the full cost if that move's delta says that it leads
+// to a new best.
 pub fn one_step(edit run: Run<Unknown>) {
   spec before_step = (old run).progress()
+
+  claim User.propose.calls.size == if (old run).has_ended() { 0 } else { 1 }
+  claim User.delta.calls.size == if User.propose returned (some(_), _) { 1 } else { 0 }
+  claim User.apply.calls.size == run.progress().accepted - before_step.accepted
+  claim User.apply.calls.size <= 1
 
   claim User.cost.calls.size <= 1
   claim before User.cost(_) {
