@@ -51,6 +51,9 @@ pub type Run<P: Problem> { problem: P, search: Search<P.State> }
     }
   }
 
+  // A state that only ties with the best doesn't replace it.
+  claim every pub method { @search.keeps_or_beats((old self).search) }
+
 pub data Progress {
   steps: Int,
   accepted: Int,        // The steps whose move was applied.
@@ -167,6 +170,7 @@ pub fn Run.advance(edit self, steps: Size) fails Fault {
 
   for done in 0..steps {
     invariant identical(self, (old self).advanced(done))
+    invariant @search.keeps_or_beats((old self).search)
 
     if @search.fault is not none {
       proof pieces_add_up(old self, done, steps - done)
@@ -184,6 +188,13 @@ pub fn Run.advance(edit self, steps: Size) fails Fault {
 // best. Deltas that drift upward hide new bests, so if yours are only estimates, call this now and
 // then. Unlike a pause, it can change what the run does next.
 pub fn Run.resync(edit self) fails Fault {
+  spec cost = (old @problem).cost((old self).current())
+
+  claim identical(@current(), (old self).current())
+  claim if succeeds {
+    @progress().running_cost == cost and @best_cost() == min(cost, (old self).best_cost())
+  }
+
   if @search.fault is none { confirm(@problem, edit @search) }
   if @search.fault is some(fault) { fail fault }
 }
@@ -275,6 +286,14 @@ pub spec fn Run.has_ended(self) -> Bool { @search.fault is not none }
 // The answer costs what the run says it does, and that's no more than the start did.
 pub spec fn Run.is_sound(self) -> Bool {
   @problem.cost(@best()) == @best_cost() and @best_cost() <= @start_cost()
+}
+
+// The answer is the earlier one, unless its cost is lower.
+spec fn Search.keeps_or_beats(self, earlier: Search<State>) -> Bool {
+  @best_cost < earlier.best_cost
+    or (identical(@best, earlier.best)
+      and @best_cost == earlier.best_cost
+      and @last_best_step == earlier.last_best_step)
 }
 
 // The run after this many steps, taken one at a time.

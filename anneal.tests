@@ -102,6 +102,21 @@ test "a false alarm corrects the running cost" {
   expect run.current() == 1 and run.progress().running_cost == 1.0 and run.best() == 0
 }
 
+test "a tie isn't a new best at a false alarm or a resync" {
+  var run = Run.new(Ring { costs: [1.0, 1.0], bias: each(-1.0, 0.0) }, 0, random.new(1), brisk())
+  run.advance(1)
+  expect run.current() == 1 and run.best() == 0 and run.progress().last_best_step == 0
+  run.resync()
+  expect run.current() == 1 and run.best() == 0 and run.progress().last_best_step == 0
+}
+
+test "an improvement is kept, however small it is" {
+  lower = 1.0 - F64.epsilon() / 2.0
+  var run = Run.new(Ring { costs: [1.0, lower] }, 0, random.new(1), each(steady(1.0), brisk()))
+  run.advance(1)
+  expect run.best() == 1 and run.best_cost() == lower
+}
+
 test "resync finds a best that upward drift was hiding" {
   var run = Run.new(Ring { costs: [1.0, 0.0], bias: 1.0 }, 0, random.new(1), steady(1.0))
   run.advance(1)

@@ -90,3 +90,114 @@ pub fn one_step(edit run: Run<Unknown>) {
 
   run.advance(1) catch _ {}
 }
+
+// A step makes the move that was proposed or stays put, and keeps a better state if it reaches one.
+pub fn take_a_move(edit run: Run<Unknown>) {
+  spec was = (old run).progress()
+  spec from = (old run).current()
+
+  claim before User.propose(state, _) { state == from }
+  claim before User.delta(state, move) {
+    state == from and last User.propose returned (some(proposed), _) and move == proposed
+  }
+
+  claim if User.apply never called {
+    run.current() == from and run.progress().running_cost == was.running_cost
+  }
+
+  claim every User.delta(_, move) returned _ {
+    if User.apply called { run.current() == User.apply(from, move) }
+  }
+
+  // A move that's no worse is always made, and a worse one only during a cooling.
+  claim every User.delta(_, _) returned delta {
+    if delta <= 0.0 and (was.running_cost + delta).is_finite() {
+      run.progress().accepted == was.accepted + 1
+    }
+  }
+
+  claim every User.delta(_, _) returned delta {
+    if delta > 0.0 and User.apply called { was.phase == :cooling }
+  }
+
+  // What looks like a new best is confirmed, and is kept if it is one.
+  claim every User.delta(_, _) returned delta {
+    if User.apply called and was.running_cost + delta < was.best_cost and not run.has_ended() {
+      run.progress().running_cost == User.cost(run.current())
+        and run.best_cost() == min(was.best_cost, User.cost(run.current()))
+    }
+  }
+
+  run.advance(1) catch _ {}
+}
+
+// No delta makes a move that it allows look worse than it is, even by rounding.
+pub spec fn deltas_never_overstate() -> Bool {
+  every state: Int {
+    every move: Int {
+      User.delta(state, move) == F64.infinity()
+        or User.cost(state) + User.delta(state, move) <= User.cost(User.apply(state, move))
+    }
+  }
+}
+
+// With such deltas, the answer is as good as every state that the run has been in.
+pub fn answer_and_path(start: Int, rng: Rng, settings: Settings, steps: Size) -> (Int, List<Int>) {
+  claim if succeeds and deltas_never_overstate() {
+    every state in result.1 { User.cost(result.0) <= User.cost(state) }
+  }
+
+  var run = Run.new(Unknown {}, start, rng, settings), path: List<Int> = [start]
+  for _ in 0..steps {
+    invariant run.is_sound()
+    invariant if deltas_never_overstate() {
+      hides_no_best(run) and every state in path { run.best_cost() <= User.cost(state) }
+    }
+
+    step_without_hiding(edit run)
+    path.push(run.current())
+  }
+
+  (run.best(), path)
+}
+
+spec fn hides_no_best(run: Run<Unknown>) -> Bool {
+  run.best_cost() <= run.progress().running_cost <= User.cost(run.current())
+}
+
+fn step_without_hiding(edit run: Run<Unknown>) {
+  claim if succeeds and deltas_never_overstate() and hides_no_best(old run) { hides_no_best(run) }
+
+  spec from = run.current()
+  spec running = run.progress().running_cost
+  spec is_fair = deltas_never_overstate() and hides_no_best(run)
+  prove every move: Int {
+    if is_fair and (running + User.delta(from, move)).is_finite() {
+      running + User.delta(from, move) <= User.cost(User.apply(from, move))
+    }
+  } by {
+    sum_is_in_order(running, User.cost(from), User.delta(from, move))
+  }
+
+  run.advance(1)
+  prove if is_fair { run.best_cost() <= run.progress().running_cost }
+  prove if User.apply never called {
+    run.current() == from and run.progress().running_cost == running
+  }
+
+  prove if is_fair and User.apply never called { hides_no_best(run) }
+  prove every User.apply(_, move) returned _ {
+    run.current() == User.apply(from, move)
+      and (running + User.delta(from, move)).is_finite()
+      and (run.progress().running_cost == running + User.delta(from, move)
+        or run.progress().running_cost == User.cost(run.current()))
+  }
+
+  prove every User.apply(_, _) returned _ {
+    if is_fair { hides_no_best(run) }
+  }
+}
+
+proof fn sum_is_in_order(low: F64, high: F64, delta: F64) {
+  claim if low <= high and (low + delta).is_finite() { low + delta <= high + delta }
+}
