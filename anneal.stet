@@ -54,6 +54,11 @@ pub type Run<P: Problem> { problem: P, search: Search<P.State> }
   // A state that only ties with the best doesn't replace it.
   claim every pub method { @search.keeps_or_beats((old self).search) }
 
+  // A fault ends a run for good.
+  claim every pub method {
+    if (old self).has_ended() { identical(self, old self) }
+  }
+
 pub data Progress {
   steps: Int,
   accepted: Int,        // The steps whose move was applied.
@@ -190,6 +195,8 @@ pub fn Run.advance(edit self, steps: Size) fails Fault {
 pub fn Run.resync(edit self) fails Fault {
   spec cost = (old @problem).cost((old self).current())
 
+  claim fails == ((old self).has_ended() or not cost.is_finite())
+  claim fails == @has_ended()
   claim identical(@current(), (old self).current())
   claim if succeeds {
     @progress().running_cost == cost and @best_cost() == min(cost, (old self).best_cost())

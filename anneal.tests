@@ -149,8 +149,39 @@ test "a bad delta ends the run for good, and leaves its answer" {
   expect run.progress() == stopped and stopped.steps < 100
 }
 
-// Each move claims to be an improvement, and leads to a state whose full cost is `actual`.
-data Trap { actual: F64 }
+test "a finite delta that overflows the cost upward is only forbidden" {
+  (settings, phase) = each((steady(F64.max_value()), Phase.cooling), (brisk(), Phase.calibrating))
+  var run = Run.new(Stairs { rise: F64.max_value() }, 1, random.new(1), settings)
+  run.advance(100)
+  expect run.progress() is Progress { steps: 100, accepted: 0, .. }
+  expect run.progress().phase == phase  // A forbidden move isn't a sample.
+}
+
+test "a finite delta that overflows the cost downward is a fault, whose step is counted" {
+  var run = Run.new(Stairs { rise: -F64.max_value() }, 0, random.new(1), steady(1.0))
+  expect run.advance(100) fails :bad_delta
+  expect run.progress() is Progress { steps: 2, accepted: 1, .. }
+  expect run.current() == 1 and run.best() == 1 and run.best_cost() == -F64.max_value()
+}
+
+test "nothing changes a run that has ended, even if drift was hiding a best" {
+  problem = Ring { costs: [2.0, 1.0, 0.0 / 0.0, 1.0], bias: 1.0 }
+  var run = Run.new(problem, 0, random.new(1), steady(100.0))
+  expect run.advance(100) fails :bad_delta
+  expect problem.cost(run.current()) < run.best_cost()
+
+  stopped = saved(run)
+  if each(true, false) {
+    run = Run.resume(problem, json.decode<Checkpoint<Int>>(stopped))
+  }
+
+  expect run.resync() fails :bad_delta
+  expect run.advance(100) fails :bad_delta
+  expect saved(run) == stopped
+}
+
+// Each move claims to add `claimed` to the cost, and leads to a state whose full cost is `actual`.
+data Trap { actual: F64, claimed: F64 = -1.0 }
 
 Trap is Problem {
   State = Bool
@@ -161,13 +192,22 @@ Trap is Problem {
   }
 
   fn propose(self, _is_sprung: Bool, edit _rng: random.Rng) -> Bool? { true }
-  fn delta(self, _is_sprung: Bool, _move: Bool) -> F64 { -1.0 }
+  fn delta(self, _is_sprung: Bool, _move: Bool) -> F64 { @claimed }
   fn apply(self, edit is_sprung: Bool, take move: Bool) { is_sprung = move }
 }
 
 test "a state whose full cost isn't finite never becomes the answer" {
   actual = each(0.0 / 0.0, F64.infinity(), -F64.infinity())
   var run = Run.new(Trap { actual }, false, random.new(1), steady(1.0))
+  expect run.advance(10) fails :cost_not_finite
+  expect not run.best() and run.best_cost() == 0.0 and run.progress().steps == 1
+}
+
+test "a resync that meets a cost that isn't finite ends the run" {
+  actual = each(0.0 / 0.0, F64.infinity(), -F64.infinity())
+  var run = Run.new(Trap { actual, claimed: 0.0 }, false, random.new(1), steady(1.0))
+  run.advance(1)
+  expect run.resync() fails :cost_not_finite
   expect run.advance(10) fails :cost_not_finite
   expect not run.best() and run.best_cost() == 0.0 and run.progress().steps == 1
 }

@@ -131,6 +131,29 @@ pub fn take_a_move(edit run: Run<Unknown>) {
   run.advance(1) catch _ {}
 }
 
+// A step only ends a run at a number that can't be compared with other costs.
+pub fn step_or_fault(edit run: Run<Unknown>) {
+  spec running_cost = (old run).progress().running_cost
+
+  claim if not (old run).has_ended() {
+    (fails :bad_delta)
+      == any User.delta(_, _) returned delta {
+        (running_cost + delta).is_nan() or running_cost + delta == -F64.infinity()
+      }
+  }
+
+  claim if not (old run).has_ended() {
+    (fails :cost_not_finite) == any User.cost(_) returned cost { not cost.is_finite() }
+  }
+
+  // So a move that goes up to infinity is only forbidden, even if its delta is finite.
+  claim before User.apply(_, _) {
+    last User.delta returned delta and (running_cost + delta).is_finite()
+  }
+
+  run.advance(1)
+}
+
 // No delta makes a move that it allows look worse than it is, even by rounding.
 pub spec fn deltas_never_overstate() -> Bool {
   every state: Int {
