@@ -218,6 +218,8 @@ pub fn Run.current(self) -> read P.State { @search.current }
 pub fn Run.problem(self) -> read P { @problem }
 
 pub fn Run.progress(self) -> Progress {
+  claim result.start_cost == @start_cost() and result.best_cost == @best_cost()
+
   Progress {
     steps: @search.steps,
     accepted: @search.accepted,

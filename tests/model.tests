@@ -1,6 +1,6 @@
 // Compares the package with a plain annealer, which has no deltas, works out each temperature from
 // scratch and shares none of the package's code.
-import anneal { Calibration, Reheating, Run, Schedule, Settings }
+import anneal { Calibration, Phase, Progress, Reheating, Run, Schedule, Settings }
 import random { Rng }
 import ../problems { Ring }
 
@@ -10,6 +10,8 @@ data Plain {
   rng: Rng,
   place: Int = 0,
   best: Int = 0,
+  moves: Int = 0,
+  last_best_step: Int = 0,
   sizes: List<F64> = [],
   late_gains: List<F64> = [],  // The improvements that were made after a cooling had ended.
   reheats: Int = 0,
@@ -35,7 +37,12 @@ fn Plain.temperature(self) -> F64 {
   }
 }
 
-fn Plain.step(edit self) {
+fn Plain.phase(self) -> Phase {
+  if @sizes.size < samples { return :calibrating }
+  if @cycle.size < @length() { :cooling } else { :settling }
+}
+
+fn Plain.step(edit self, number: Int) {
   temperature = @temperature()
   is_calibrating = @sizes.size < samples
   if @ring.propose(@place, edit @rng) is some(next) {
@@ -47,11 +54,16 @@ fn Plain.step(edit self) {
     is_hopeless = rise / temperature > 37.0
     if rise <= 0.0 or (not is_hopeless and @rng.float() < (-rise / temperature).exp()) {
       @place = next
+      @moves += 1
     }
   }
 
   is_best = @ring.costs[@place] < @ring.costs[@best]
-  if is_best { @best = @place }
+  if is_best {
+    @best = @place
+    @last_best_step = number
+  }
+
   if is_calibrating { return }
 
   @cycle.push(is_best)
@@ -78,12 +90,22 @@ test "a run agrees with a plain annealer at every step" (
 
   var run = Run.new(ring, 0, random.new(seed), settings)
   var plain = Plain { ring, schedule, rng: random.new(seed) }
-  for _ in 0..200 {
+  for step in 1..=200 {
     run.advance(1)
-    plain.step()
+    plain.step(step)
     progress = run.progress()
     expect run.current() == plain.place and run.best() == plain.best
-    expect progress.reheats == plain.reheats and progress.running_cost == ring.costs[plain.place]
     expect (progress.temperature - plain.temperature()).abs() < 1e-9
+    expect progress == Progress {
+      steps: step,
+      accepted: plain.moves,
+      last_best_step: plain.last_best_step,
+      start_cost: ring.costs[0],
+      best_cost: ring.costs[plain.best],
+      running_cost: ring.costs[plain.place],
+      temperature: progress.temperature,
+      phase: plain.phase(),
+      reheats: plain.reheats,
+    }
   }
 }
