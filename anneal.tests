@@ -267,6 +267,21 @@ test "the unit of cost makes no difference to the search" {
   expect other.progress().accepted == run.progress().accepted
 }
 
+test "a large fixed cost makes no difference to the search" {
+  raised = Ring { costs: two_valleys().costs.map(cost => cost + 1e14) }
+  var run = Run.new(two_valleys(), 0, random.new(1)), other = Run.new(raised, 0, random.new(1))
+  run.advance(5000)
+  other.advance(5000)
+  expect other.best() == 4 and other.progress().accepted == run.progress().accepted
+  expect other.progress().temperature == run.progress().temperature
+}
+
+test "a run whose moves only differ by rounding stays calibrating" {
+  var run = Run.new(Ring { costs: [0.3, 0.1 + 0.2] }, 1, random.new(1), brisk())
+  run.advance(1000)
+  expect run.progress().phase == :calibrating and run.best() == 0
+}
+
 test "reheating frees a run that cooled too fast" {
   range = TemperatureRange { hot: 4.0, cold: 0.1 }
   hasty = Settings { temperatures: :given(range), cooling_steps: 1, reheating: none }

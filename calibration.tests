@@ -18,6 +18,23 @@ test "moves that change nothing, or only by rounding, aren't samples" {
     == range_of([3.0, 1.0], calibration)
 }
 
+test "rounding is a change of up to 16 epsilons of the cost, and no more" {
+  cost = each(1.0, -1.0, 2.0.powi(500), 2.0.powi(-500))
+  limit = each(16.0, -16.0) * F64.epsilon() * cost
+  just_over = limit * (1.0 + F64.epsilon())
+  calibration = Calibration { samples: 1 }
+  expect range_of([limit], calibration, cost) is none
+  expect range_of([just_over], calibration, cost) is not none
+
+  // The same goes for an improvement that's made while settling.
+  hottest = TemperatureRange { hot: F64.max_value(), cold: F64.max_value() }
+  var range = copy hottest
+  calibration.extend(edit range, -limit.abs(), cost)
+  expect range == hottest
+  calibration.extend(edit range, -just_over.abs(), cost)
+  expect range.cold < just_over.abs()
+}
+
 test "moves of any finite size give a range" {
   sizes = [5e-324, 1e-300, 1.0, F64.max_value()]
   hot_acceptance = each(1e-300, 0.5, 1.0 - F64.epsilon() / 2.0)
