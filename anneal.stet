@@ -234,6 +234,15 @@ pub fn Run.progress(self) -> Progress {
 }
 
 fn step<P: Problem>(problem: P, edit search: Search<P.State>) {
+  spec was = old search
+
+  // Only a real new best puts off a reheat, and a false alarm doesn't.
+  claim search.last_best_step
+    == if search.best_cost < was.best_cost { search.steps } else { was.last_best_step }
+
+  claim (search.thermostat.reheats > was.thermostat.reheats)
+    == was.thermostat.is_due(search.steps - search.last_best_step)
+
   search.steps += 1
   try_move(problem, edit search)
   search.thermostat.tick(steps_since_best: search.steps - search.last_best_step)
@@ -261,6 +270,9 @@ fn try_move<P: Problem>(problem: P, edit search: Search<P.State>) {
 
 // The Metropolis rule: a move that makes things worse has a chance of e^(-delta / temperature).
 fn accepts(delta: F64, temperature: F64, edit rng: Rng) -> Bool {
+  claim if delta <= 0.0 { result }
+  claim if delta > 0.0 and temperature == 0.0 { not result }
+
   if delta <= 0.0 { return true }
 
   // Past this, the chance is under 2^-53, which is finer than a draw can measure. Most moves of a

@@ -154,6 +154,21 @@ pub fn step_or_fault(edit run: Run<Unknown>) {
   run.advance(1)
 }
 
+// A run is only reheated by a settling step that found nothing, and until then it stays at 0.
+pub fn step_or_reheat(edit run: Run<Unknown>) {
+  spec was = (old run).progress()
+
+  claim if run.progress().reheats != was.reheats {
+    was.phase == :settling and run.best_cost() == was.best_cost
+  }
+
+  claim if was.phase == :settling and run.progress().reheats == was.reheats {
+    run.progress().phase == :settling and run.progress().temperature == 0.0
+  }
+
+  run.advance(1) catch _ {}
+}
+
 // No delta makes a move that it allows look worse than it is, even by rounding.
 pub spec fn deltas_never_overstate() -> Bool {
   every state: Int {

@@ -38,6 +38,8 @@ pub type Thermostat { settings: Settings, stage: Stage, pub readonly reheats: Si
     @stage is :annealing(whole, _) and whole == given
   }
 
+  claim every pub method { identical(@settings, old @settings) }
+
 pub Thermostat is Json, Bytes
 
 // The range is what each reheat is measured from, and its hot end is the first cooling's.
@@ -53,6 +55,8 @@ pub fn Thermostat.new(settings: Settings) -> Thermostat {
 }
 
 pub fn Thermostat.temperature(self) -> F64 {
+  claim result == 0.0 or @phase() == :cooling
+
   match @stage {
     :sampling(_) => 0.0
     :annealing(_, cooling) => cooling.temperature
@@ -76,6 +80,8 @@ pub fn Thermostat.steps_counted(self) -> Int {
 
 // Takes note of a move that was proposed from a state of this cost.
 pub fn Thermostat.observe(edit self, delta: F64, cost: F64) {
+  claim identical(@temperature(), (old self).temperature()) and @phase() == (old self).phase()
+
   match edit @stage {
     :sampling(sampler) => sampler.add(delta, cost)
     :annealing(range, cooling) => if cooling.is_done()
@@ -91,13 +97,14 @@ pub fn Thermostat.tick(edit self, steps_since_best: Int) {
   claim if @reheats != old @reheats { (old self).phase() == :settling and steps_since_best > 0 }
 
   // A run is reheated exactly when it has settled, and found nothing, for as long as its patience.
-  claim (@reheats != old @reheats)
-    == (@settings.reheating is some(rule)
-      and old @stage is :annealing(_, was)
-      and was.steps_settled() + 1 >= rule.patience
-      and steps_since_best >= rule.patience)
+  claim @reheats == old @reheats + if (old self).is_due(steps_since_best) { 1 } else { 0 }
 
   claim if @reheats != old @reheats { @phase() == :cooling and @temperature() > 0.0 }
+
+  // Otherwise a cooling gets one step nearer to its end.
+  claim if @reheats == old @reheats and old @stage is :annealing(_, was) {
+    @stage is :annealing(_, now) and now.steps_settled() == was.steps_settled() + 1
+  }
 
   match edit @stage {
     :sampling(sampler) => if sampler.range() is some(range) {
@@ -111,6 +118,14 @@ pub fn Thermostat.tick(edit self, steps_since_best: Int) {
       }
     }
   }
+}
+
+// Whether the step that's ending completes a stall.
+pub spec fn Thermostat.is_due(self, steps_since_best: Int) -> Bool {
+  @settings.reheating is some(rule)
+    and @stage is :annealing(_, cooling)
+    and cooling.steps_settled() + 1 >= rule.patience
+    and steps_since_best >= rule.patience
 }
 
 fn first_cooling(settings: Settings, range: TemperatureRange) -> Stage {
