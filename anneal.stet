@@ -197,7 +197,13 @@ pub fn Run.resync(edit self) fails Fault {
 
   claim fails == ((old self).has_ended() or not cost.is_finite())
   claim fails == @has_ended()
+
+  // It doesn't move the search, count as a step or use a random number.
   claim identical(@current(), (old self).current())
+  claim identical(@search.rng, old @search.rng)
+    and identical(@search.thermostat, old @search.thermostat)
+  claim @search.steps == old @search.steps and @search.accepted == old @search.accepted
+
   claim if succeeds {
     @progress().running_cost == cost and @best_cost() == min(cost, (old self).best_cost())
   }

@@ -125,6 +125,17 @@ test "resync finds a best that upward drift was hiding" {
   expect run.best() == 1 and run.best_cost() == 0.0 and run.progress().running_cost == 0.0
 }
 
+test "resync changes nothing if the deltas are exact" {
+  var whole = Run.new(two_valleys(), 2, random.new(1), brisk())
+  var resynced = copy whole
+  for _ in 0..100 {
+    whole.advance(1)
+    resynced.advance(1)
+    resynced.resync()
+    expect saved(resynced) == saved(whole)
+  }
+}
+
 test "a start whose cost isn't finite is refused" {
   cost = each(0.0 / 0.0, F64.infinity(), -F64.infinity())
   expect Run.new(Ring { costs: [cost] }, 0, random.new(1), steady(1.0)) fails :cost_not_finite
@@ -329,6 +340,7 @@ test "a run that's saved and loaded at every step carries on the same" (
   }
 
   expect saved(paused) == saved(whole)
+  expect paused.progress() == whole.progress() and paused.current() == whole.current()
 }
 
 test "a checkpoint keeps the settings and a fault" {

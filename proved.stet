@@ -51,6 +51,13 @@ pub fn answer(start: Int, rng: Rng, settings: Settings, actions: [Action]) -> In
   run.best()
 }
 
+// A checkpoint loses nothing, so a run that's resumed carries on as the original would.
+pub fn resumed(run: Run<Unknown>) -> Run<Unknown> {
+  claim if run.is_sound() { succeeds and identical(result, run) }
+
+  Run.resume(Unknown {}, run.checkpoint())
+}
+
 // Any pieces leave a run just as one call of their total length does.
 pub fn advance_both_ways(
   run: Run<Unknown>,
