@@ -15,6 +15,7 @@ fn saved(run: Run<Ring>) -> Text { json.encode(run.checkpoint()) }
 test "a run that hasn't advanced answers with its start" {
   run = Run.new(two_valleys(), 1, random.new(1), steady(1.0))
   expect run.best() == 1 and run.current() == 1 and run.best_cost() == 3.0
+  expect run.problem() == two_valleys()
 }
 
 test "a run climbs a hill to reach a lower valley" {
@@ -287,6 +288,12 @@ test "a large fixed cost makes no difference to the search" {
   expect other.progress().temperature == run.progress().temperature
 }
 
+test "small moves are measured once a run has left a very costly start" {
+  var run = Run.new(Ring { costs: [1e20, 5.0, 3.0, 5.0] }, 0, random.new(1))
+  run.advance(200)
+  expect run.progress().phase == :cooling
+}
+
 test "a run whose moves only differ by rounding stays calibrating" {
   var run = Run.new(Ring { costs: [0.3, 0.1 + 0.2] }, 1, random.new(1), brisk())
   run.advance(1000)
@@ -383,6 +390,12 @@ test "a checkpoint with an impossible number isn't read" {
   value_and_tail = rest else panic("the field is saved")
   tail = value_and_tail[value_and_tail.find_in(ascii_set(",}")) else panic("the value ends")..]
   expect json.try_decode<Checkpoint<Int>>("{head}\"{field}\":{bad}{tail}") is none
+}
+
+test "each failure says what went wrong" {
+  expect "{Fault.cost_not_finite}" == "the full cost of a state is NaN or infinite"
+  expect "{Fault.bad_delta}" == "a move's delta is NaN, or takes the cost to minus infinity"
+  expect "{Mismatch {}}" == "the checkpoint's costs don't match this problem"
 }
 
 // The state is a row of switches, each of which costs 1 while it's on.

@@ -11,6 +11,12 @@ test "the mean move and the smallest move get the chances that were asked for" {
   expect ((-2.0 / range.cold).exp() - 0.01).abs() < 1e-12
 }
 
+test "a lowered cold end gives its move the chance that was asked for" {
+  var range = TemperatureRange { hot: 100.0, cold: 10.0 }
+  Calibration { cold_acceptance: 0.01 }.extend(edit range, -2.0, cost: 0.0)
+  expect range.hot == 100.0 and ((-2.0 / range.cold).exp() - 0.01).abs() < 1e-12
+}
+
 test "moves that change nothing, or only by rounding, aren't samples" {
   calibration = Calibration { samples: 2 }
   expect range_of([0.0, 1e-14, -1e-14, 3.0], calibration, cost: each(100.0, -100.0)) is none
