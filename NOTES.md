@@ -9,7 +9,7 @@
 2. The cost that's reported for the answer is what my full cost function says, and running longer never makes it worse.
 3. Advancing a run in pieces gives exactly what one call of the same total length would, wherever I pause.
 4. A run that I copy, or save and load, carries on exactly as the original would.
-5. A step that doesn't look like a new best never calls my full cost function, and never copies my state.
+5. A step that doesn't look like a new best never calls my full cost function, and never copies my state. No step asks for more than one move, or for its delta more than once.
 6. A run always gets to cool down before it's reheated, and one that has stalled is reheated.
 
 ## Other rules
@@ -19,4 +19,5 @@
 - A move that would overflow the running cost is forbidden if it goes upward, and is a fault if it goes downward.
 - A reheat never starts below the cold end.
 - After a fault, every `advance` and `resync` fails the same way and changes nothing, even in a resumed run. The step that met the fault is counted.
+- A checkpoint isn't read if its temperature is outside 0 to its cooling's hot end, or isn't 0 after the cooling; if that cooling is hotter than the first, or its factor is outside 0 to 1; if its range isn't the one that was given; if it has a mean of no samples; or if it counts more accepted moves, samples, reheats or cooling steps than its steps allow. A number that's changed within those limits isn't noticed.
 - A checkpoint keeps its run's settings. `resume` confirms only the saved answer's cost, so it can't notice another problem that gives that state the same cost.

@@ -65,7 +65,7 @@ The state is copied at each new best, so keep what never changes in the problem.
 | `checkpoint()` | The run without its problem, which `json.encode` or `bytes.encode` can write if they can write your state. |
 | `Run.resume(problem, checkpoint)` | Carries on. It fails with `Mismatch` if the problem gives the saved answer another cost. |
 
-A run fails with a `Fault` at a full cost that isn't finite, or a delta that's NaN or minus infinity. That ends it, but `best()` still has its answer.
+A run fails with a `Fault` at a full cost that isn't finite, or a delta that's NaN or takes the cost to minus infinity. That ends it, but `best()` still has its answer.
 
 ## Temperatures
 A move that's no worse is always accepted, and a worse one with a chance of e^(-delta / temperature). A run has three phases, and the steps of each count toward `advance`.
@@ -91,12 +91,34 @@ The defaults suit a run of unknown length. If you know your budget, spend most o
 bench/main.stet places the parts of a circuit. With 1,024 parts, 100 million steps took about 4 seconds on one core.
 
 ## What's proved
-These are proved for a problem whose four functions can be any that are deterministic and return, with an Int standing for a state or a move (proved.stet).
+These are proved for a problem whose four functions can be any that are deterministic and return, with an Int standing for a state or a move (proved.stet). They're about calls that return, and don't rule out a panic, as when a run counts past 2^56 steps.
+
+**The answer**
 - After any advances, resyncs, faults and resumed checkpoints, the answer's full cost is no more than the start's, however wrong the deltas are.
-- `best_cost()` is the full cost of `best()`, and no call on a run raises it.
+- `best_cost()` is the full cost of `best()`, and no call on a run raises it. A state that only ties with the answer doesn't replace it.
+- If a step's move puts the running cost below the best, the new state is confirmed, and is kept if it's better. `resync` does the same for the current state.
+- If no finite delta overstates its move's cost, even by rounding, a run that hasn't faulted answers with a state that's as good as any it has been in. With other deltas it can miss one.
+
+**A step**
+- It calls `propose` once, `delta` once if there's a move, and `apply` at most once. It calls the full cost function at most once, and only if its delta puts the running cost below the best.
+- It makes the proposed move or stays put. It always makes a move whose delta is 0 or less, unless that's a fault, and never makes a worse one while calibrating or settling.
+- It ends the run exactly when a full cost isn't finite, or a delta takes the running cost to NaN or minus infinity. A move that takes it to plus infinity isn't made. After a fault, `advance` and `resync` fail and change nothing.
+
+**Pauses**
 - Advancing in any pieces leaves the whole run, including its random state, exactly as one call of the same total length does.
-- A step calls the full cost function at most once, and only if its delta puts the running cost below the best.
+- `Run.resume(problem, run.checkpoint())` gives the same run. Writing a checkpoint as JSON or bytes and reading it back is only tested.
 
-It's also proved that the rule for reheating never cuts a cooling short, and reheats exactly when the run has settled with no new best for as long as its patience. The count of steps since a new best, which that rule is given, is only tested.
+**Temperatures**
+- The temperature is always from 0 to the first cooling's hot end, and is 0 while calibrating or settling. It never rises during a geometric cooling.
+- A cooling is never cut short, and each step brings it nearer to its end. A run is reheated exactly when it has settled with no new best for as long as its patience.
 
-Also only tested: the chance of accepting a move, the calibrated temperatures, the schedules, that a better state is kept when it's reached, that ordinary steps don't copy the state, and that a checkpoint reads back from JSON and bytes. tests/model.tests compares each step with a plain annealer. The ranges of the settings are checked at run time, where a bad one panics.
+## What's checked at run time
+- The ranges of the settings, where a bad one panics.
+- That a cooling's factor is from 0 to 1, as that cooling begins. The proofs about temperatures rely on this.
+- A checkpoint, as it's read. One with an impossible temperature, factor or count isn't read, and `resume` confirms its answer. It's proved that a run never has such a temperature, or a count that's above its steps.
+
+## What's only tested
+- The chance of accepting a worse move, the calibrated temperatures, what calibration takes to be rounding, the shapes of the schedules, and a reheat's heat and length.
+- That ordinary steps don't copy the state, and that a long `advance` makes no calls beyond those of its steps.
+- That checkpoints read back, including those that the first release wrote.
+- That `progress()` agrees with a plain annealer at every step (tests/model.tests).
