@@ -97,7 +97,7 @@ These are proved for a problem whose four functions can be any that are determin
 - After any advances, resyncs, faults and resumed checkpoints, the answer's full cost is no more than the start's, however wrong the deltas are.
 - `best_cost()` is the full cost of `best()`, and no call on a run raises it. A state that only ties with the answer doesn't replace it.
 - If a step's move puts the running cost below the best, the new state is confirmed, and is kept if it's better. `resync` does the same for the current state.
-- If no finite delta overstates its move's cost, even by rounding, a run that hasn't faulted answers with a state that's as good as any it has been in. With other deltas it can miss one.
+- If each delta either forbids its move or is no more than the true change, even after rounding, a run that has advanced with no fault answers with a state that's as good as any it has been in. With other deltas it can miss one.
 
 **A step**
 - It calls `propose` once, `delta` once if there's a move, and `apply` at most once. It calls the full cost function at most once, and only if its delta puts the running cost below the best.
@@ -109,7 +109,7 @@ These are proved for a problem whose four functions can be any that are determin
 - `Run.resume(problem, run.checkpoint())` gives the same run. Writing a checkpoint as JSON or bytes and reading it back is only tested.
 
 **Temperatures**
-- The temperature is always from 0 to the first cooling's hot end, and is 0 while calibrating or settling. It never rises during a geometric cooling.
+- The temperature is never negative, infinite or NaN, and is 0 while calibrating or settling. A cooling never goes above its hot end, and a geometric one never warms up.
 - A cooling is never cut short, and each step brings it nearer to its end. A run is reheated exactly when it has settled with no new best for as long as its patience.
 
 ## What's checked at run time

@@ -225,6 +225,8 @@ pub fn Run.problem(self) -> read P { @problem }
 
 pub fn Run.progress(self) -> Progress {
   claim result.start_cost == @start_cost() and result.best_cost == @best_cost()
+  claim 0.0 <= result.temperature <= F64.max_value()
+  claim result.temperature == 0.0 or result.phase == :cooling
 
   Progress {
     steps: @search.steps,
@@ -248,6 +250,11 @@ fn step<P: Problem>(problem: P, edit search: Search<P.State>) {
 
   claim (search.thermostat.reheats > was.thermostat.reheats)
     == was.thermostat.is_due(search.steps - search.last_best_step)
+
+  // Every step counts toward the end of a cooling, whatever becomes of its move.
+  claim if was.thermostat.phase() == :cooling {
+    search.thermostat.steps_counted() == was.thermostat.steps_counted() + 1
+  }
 
   search.steps += 1
   try_move(problem, edit search)
