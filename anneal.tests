@@ -300,6 +300,15 @@ test "a run whose moves only differ by rounding stays calibrating" {
   expect run.progress().phase == :calibrating and run.best() == 0
 }
 
+test "a run is annealed even if all its moves are small enough to be rounding" {
+  raised = Ring { costs: two_valleys().costs.map(cost => cost + 1e15) }
+  rippled = Ring { costs: [0.3, 0.1 + 0.2, 0.0, 0.1 + 0.2] }
+  (problem, lowest) = each((raised, 4), (rippled, 2))
+  var run = Run.new(problem, 0, random.new(1))
+  run.advance(20_000)
+  expect run.best() == lowest and run.progress().reheats > 0
+}
+
 test "reheating frees a run that cooled too fast" {
   range = TemperatureRange { hot: 4.0, cold: 0.1 }
   hasty = Settings { temperatures: :given(range), cooling_steps: 1, reheating: none }
