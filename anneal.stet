@@ -317,6 +317,8 @@ pub spec fn Run.start_cost(self) -> F64 { @search.start_cost }
 
 pub spec fn Run.has_ended(self) -> Bool { @search.fault is not none }
 
+pub spec fn Run.refusals_left(self) -> Int { @search.thermostat.refusals_left() }
+
 // The answer costs what the run says it does, and that's no more than the start did.
 pub spec fn Run.is_sound(self) -> Bool {
   @problem.cost(@best()) == @best_cost() and @best_cost() <= @start_cost()

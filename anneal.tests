@@ -309,6 +309,15 @@ test "a run is annealed even if all its moves are small enough to be rounding" {
   expect run.best() == lowest and run.progress().reheats > 0
 }
 
+type ModestCost = F64 where it.abs() <= 1e300
+
+test "a run climbs out of a dip, however shallow" (cost: ModestCost, floats_between: u8, seed: u8) {
+  neighbor = F64.from_bits(cost.bits() + 1 + floats_between)
+  var run = Run.new(Ring { costs: [min(cost, neighbor), max(cost, neighbor)] }, 0, random.new(seed))
+  run.advance(2000)
+  expect run.progress().phase == :cooling and run.progress().accepted > 0
+}
+
 test "reheating frees a run that cooled too fast" {
   range = TemperatureRange { hot: 4.0, cold: 0.1 }
   hasty = Settings { temperatures: :given(range), cooling_steps: 1, reheating: none }

@@ -49,6 +49,9 @@ pub fn Sampler.range(self) -> TemperatureRange? {
   TemperatureRange { hot, cold: min(cold, hot) }  // Rounding could put them out of order.
 }
 
+// The most worse moves that it can be given, with no improvement among them, before it has a range.
+pub spec fn Sampler.refusals_left(self) -> Int { @calibration.samples - @count }
+
 // Takes note of a move that was proposed after a cooling had ended. If it's a small improvement,
 // the range wasn't cold enough for it. That happens when moves near the start are far larger than
 // those near a good answer.

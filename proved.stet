@@ -176,6 +176,27 @@ pub fn step_or_reheat(edit run: Run<Unknown>) {
   run.advance(1) catch _ {}
 }
 
+// Calibration turns down every worse move, so it mustn't go on for good. Each one that it turns
+// down counts toward its end, and only an improvement can set that count back.
+pub fn step_while_calibrating(edit run: Run<Unknown>) {
+  spec running_cost = (old run).progress().running_cost
+
+  claim if is_calibrating(run) { is_calibrating(old run) }
+  claim every User.delta(_, _) returned delta {
+    if is_calibrating(run) and delta > 0.0 and (running_cost + delta).is_finite() {
+      0 < run.refusals_left() < (old run).refusals_left()
+    }
+  }
+
+  claim if is_calibrating(run) and run.refusals_left() > (old run).refusals_left() {
+    any User.delta(_, _) returned delta { delta < 0.0 }
+  }
+
+  run.advance(1) catch _ {}
+}
+
+spec fn is_calibrating(run: Run<Unknown>) -> Bool { run.progress().phase == :calibrating }
+
 // No delta makes a move that it allows look worse than it is, even by rounding.
 pub spec fn deltas_never_overstate() -> Bool {
   every state: Int {

@@ -128,6 +128,11 @@ pub spec fn Thermostat.is_due(self, steps_since_best: Int) -> Bool {
     and steps_since_best >= rule.patience
 }
 
+// The most worse moves in a row that calibration can still turn down.
+pub spec fn Thermostat.refusals_left(self) -> Int {
+  if @stage is :sampling(sampler) { sampler.refusals_left() } else { 0 }
+}
+
 fn first_cooling(settings: Settings, range: TemperatureRange) -> Stage {
   :annealing(range, Cooling.new(settings.schedule, range, settings.cooling_steps))
 }
