@@ -82,6 +82,7 @@ A move that's no worse is always accepted, and a worse one with a chance of e^(-
 | `Calibration.samples` | 200 | How many moves to measure |
 | `Calibration.hot_acceptance` | 0.5 | The first chance of accepting a worse move of the mean size. Lower it to polish a good start |
 | `Calibration.cold_acceptance` | 1e-9 | The last chance of accepting one of the smallest size. It can't be above `hot_acceptance` |
+| `Calibration.patience` | 1,000 | How many worse moves in a row to ignore as rounding, before such moves are measured too |
 | `Reheating.patience` | 1,000 | How many settling steps in a row with no new best are a stall |
 | `Reheating.heat` | 0.5 | The temperature after a reheat, as a fraction of the first |
 | `Reheating.stretch` | 2 | How many times longer each cooling is than the last |
@@ -110,6 +111,7 @@ These are proved for a problem whose four functions can be any that are determin
 
 **Temperatures**
 - The temperature is never negative, infinite or NaN, and is 0 while calibrating or settling. A cooling never goes above its hot end, and a geometric one never warms up.
+- Calibration can't turn down worse moves for good. Each one counts toward its end, and only an improvement can set that count back.
 - A cooling is never cut short, and each step brings it nearer to its end. A run is reheated exactly when it has settled with no new best for as long as its patience.
 
 ## What's checked at run time

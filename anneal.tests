@@ -294,10 +294,15 @@ test "small moves are measured once a run has left a very costly start" {
   expect run.progress().phase == :cooling
 }
 
-test "a run whose moves only differ by rounding stays calibrating" {
+test "a run whose moves only differ by rounding stays calibrating until its patience runs out" {
   var run = Run.new(Ring { costs: [0.3, 0.1 + 0.2] }, 1, random.new(1), brisk())
   run.advance(1000)
   expect run.progress().phase == :calibrating and run.best() == 0
+
+  run.advance(5)  // One step went down, 1,000 were ignored, and these end with four samples.
+  expect run.progress().phase == :calibrating
+  run.advance(1)
+  expect run.progress().phase == :cooling
 }
 
 test "a run is annealed even if all its moves are small enough to be rounding" {

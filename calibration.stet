@@ -13,6 +13,9 @@ pub data Calibration {
 
   // The chance, at the cold end, of accepting a worse move of the smallest size.
   cold_acceptance: Chance = 1e-9,
+
+  // How many worse moves in a row it ignores as rounding, before it measures such moves too.
+  patience: Count = 1000,
 } where cold_acceptance <= hot_acceptance
 
 type Magnitude = F64 where 0.0 <= it <= F64.max_value()
@@ -22,7 +25,9 @@ pub type Sampler {
   pub readonly count: Size = 0,
   mean: Magnitude = 0.0,
   smallest: Magnitude = F64.max_value(),
+  pub readonly ignored: Size = 0,  // The worse moves in a row that were taken to be rounding.
 }
+  claim @ignored <= @calibration.patience
   claim @count > 0 or @mean == 0.0  // Otherwise the first sample could overflow the mean.
 
 pub Sampler is Json, Bytes
@@ -32,7 +37,14 @@ pub fn Sampler.new(calibration: Calibration) -> Sampler { Sampler { calibration 
 // Records a move that was proposed from a state of this cost. An improvement counts by its size,
 // as the move back would, since a poor start may have no worse moves at all.
 pub fn Sampler.add(edit self, delta: F64, cost: F64) {
-  if is_rounding_noise(delta, cost) { return }
+  if delta == 0.0 { return }
+
+  // If moves that look like rounding are all that a run has, they need a temperature too.
+  if @ignored < @calibration.patience {
+    is_noise = is_rounding_noise(delta, cost)
+    @ignored = if is_noise and delta > 0.0 { @ignored + 1 } else { 0 }
+    if is_noise { return }
+  }
 
   size = delta.abs()
   @count += 1
@@ -50,7 +62,9 @@ pub fn Sampler.range(self) -> TemperatureRange? {
 }
 
 // The most worse moves that it can be given, with no improvement among them, before it has a range.
-pub spec fn Sampler.refusals_left(self) -> Int { @calibration.samples - @count }
+pub spec fn Sampler.refusals_left(self) -> Int {
+  (@calibration.samples - @count) * (@calibration.patience + 1) - @ignored
+}
 
 // Takes note of a move that was proposed after a cooling had ended. If it's a small improvement,
 // the range wasn't cold enough for it. That happens when moves near the start are far larger than

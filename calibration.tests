@@ -24,6 +24,20 @@ test "moves that change nothing, or only by rounding, aren't samples" {
     == range_of([3.0, 1.0], calibration)
 }
 
+test "rounding is measured once it's all that has been seen for as long as the patience" {
+  calibration = Calibration { samples: 2, patience: 2 }
+  expect range_of([1e-14, 0.0, 1e-14, -3e-14, 2e-14], calibration, cost: 100.0)
+    == range_of([3e-14, 2e-14], calibration)
+  expect range_of([1e-14, 1e-14, 3e-14, 0.0], calibration, cost: 100.0) is none
+}
+
+test "a sample or an improvement starts the wait again" {
+  calibration = Calibration { samples: 2, patience: 2 }
+  wanted = range_of([3.0, 1.0], calibration)
+  expect range_of([1e-14, 3.0, 1e-14, 1e-14, 1.0], calibration, cost: 100.0) == wanted
+  expect range_of([1e-14, -1e-14, 1e-14, 3.0, 1.0], calibration, cost: 100.0) == wanted
+}
+
 test "rounding is a change of up to 16 epsilons of the cost, and no more" {
   cost = each(1.0, -1.0, 2.0.powi(500), 2.0.powi(-500))
   limit = each(16.0, -16.0) * F64.epsilon() * cost

@@ -70,10 +70,10 @@ pub fn Thermostat.phase(self) -> Phase {
   }
 }
 
-// It has taken at least this many steps, since each sample, reheat and step of a cooling takes one.
+// It has taken at least this many steps, since each of the things that are added up here takes one.
 pub fn Thermostat.steps_counted(self) -> Int {
   match @stage {
-    :sampling(sampler) => @reheats + sampler.count
+    :sampling(sampler) => @reheats + sampler.count + sampler.ignored
     :annealing(_, cooling) => @reheats + cooling.age
   }
 }

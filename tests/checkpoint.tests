@@ -1,5 +1,5 @@
 // Which checkpoints are read, and which are refused.
-import anneal { Checkpoint, Run, Settings }
+import anneal { Calibration, Checkpoint, Run, Settings }
 import bytes
 import json
 import random
@@ -82,6 +82,22 @@ test "a checkpoint can't count more of anything than its steps allow" {
   )
 
   expect is_read_with(name, path, "{most}") and not is_read_with(name, path, "{most + 1}")
+}
+
+test "a checkpoint keeps its wait for a sample, which can't exceed its steps or its patience" {
+  ring = Ring { costs: [0.3, 0.1 + 0.2] }
+  settings = Settings { temperatures: :calibrated(Calibration { samples: 5, patience: 4 }) }
+  var run = Run.new(ring, 0, random.new(1), settings)
+  run.advance(3)
+  text = json.encode(run.checkpoint())
+  run = Run.resume(ring, json.decode<Checkpoint<Int>>(text))
+  run.advance(6)
+  expect run.progress().phase == :cooling
+
+  changed =
+    each(text.replace(`"ignored":3`, `"ignored":4`), text.replace(`"patience":4`, `"patience":2`))
+
+  expect json.try_decode<Checkpoint<Int>>(changed) is none
 }
 
 test "a checkpoint with a mean of no samples isn't read" {
