@@ -41,13 +41,17 @@ test "a run that had ended in the first release has still ended" {
   expect json.encode(resumed.checkpoint()) == json.encode(fresh.checkpoint())
 }
 
-// Whether one of those checkpoints is still read with another value at this path in its JSON.
-fn is_read_with(name: Str, path: Str, value: Str) -> Bool {
+// One of those checkpoints with another value at this path in its JSON, if it's still read.
+fn read_with(name: Str, path: Str, value: Str) -> Checkpoint<Int>? {
   var tree = json.decode<json.Tree>(old_file("{name}.json"))
   other = json.decode<json.Tree>(value)
   _ = tree.edit_at("search.{path}".split('.').list(), field => { field = other })
     else panic("the field is saved")
-  json.try_decode<Checkpoint<Int>>(tree.json()) is not none
+  json.try_decode<Checkpoint<Int>>(tree.json())
+}
+
+fn is_read_with(name: Str, path: Str, value: Str) -> Bool {
+  read_with(name, path, value) is not none
 }
 
 const cooling = "thermostat.stage.annealing.1"
@@ -98,6 +102,16 @@ test "a checkpoint keeps its wait for a sample, which can't exceed its steps or 
     each(text.replace(`"ignored":3`, `"ignored":4`), text.replace(`"patience":4`, `"patience":2`))
 
   expect json.try_decode<Checkpoint<Int>>(changed) is none
+}
+
+test "a checkpoint whose steps are near the most that can be counted ends without a panic" {
+  most = 2.pow(56)
+  nearly = read_with("cooling", "steps", "{most - 3}") else panic("it's read")
+  var run = Run.resume(two_valleys(), nearly)
+  run.advance(2)
+  expect run.advance(each(100, 1)) fails _
+  expect run.progress().steps == most and run.best() == 4
+  expect not is_read_with("cooling", "steps", "{most}")
 }
 
 test "a checkpoint with a mean of no samples isn't read" {
