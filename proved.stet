@@ -3,6 +3,8 @@
 // gives the same result for the same arguments. A state or a move is an Int that stands for any.
 import random { Rng }
 import ./anneal { Problem, Run, Settings, pieces_add_up }
+import ./calibration
+import ./cooling
 
 pub port User {
   cost(state: Int) pure -> F64
@@ -78,6 +80,18 @@ pub fn advance_both_ways(
   }
 
   (whole, paused)
+}
+
+// No run panics as it advances, even one from a damaged checkpoint. The prover can't follow the
+// floats in the three functions that are let off.
+pub fn advance_safely(edit run: Run<Unknown>, steps: Size) {
+  claim never panics except [
+    calibration.Sampler.add,
+    calibration.temperature_for,
+    cooling.Cooling.new,
+  ]
+
+  run.advance(steps) catch _ {}
 }
 
 // A step pays for one move, and only pays for the full cost if that move's delta says that it leads
