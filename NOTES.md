@@ -19,5 +19,5 @@
 - A move that would overflow the running cost is forbidden if it goes upward, and is a fault if it goes downward.
 - A reheat never starts below the cold end.
 - After a fault, every `advance` and `resync` fails the same way and changes nothing, even in a resumed run. The step that met the fault is counted.
-- A checkpoint isn't read if its temperature is outside 0 to its cooling's hot end, or isn't 0 after the cooling; if that cooling is hotter than the first, or its factor is outside 0 to 1; if its range isn't the one that was given; if it has a mean of no samples; or if it counts more accepted moves, samples, ignored moves, reheats or cooling steps than its steps allow, or more ignored moves than its patience. A number that's changed within those limits isn't noticed.
+- A checkpoint isn't read if its temperature is outside 0 to its cooling's hot end, or isn't 0 after the cooling; if that cooling is hotter than the first, or its factor is outside 0 to 1; if its range isn't the one that was given; if it has a mean of no samples; or if it counts more accepted moves, samples, ignored moves, reheats or cooling steps than its steps allow, or more ignored moves than its patience; or if it has counted 2^56 steps and hasn't ended. A number that's changed within those limits isn't noticed.
 - A checkpoint keeps its run's settings. `resume` confirms only the saved answer's cost, so it can't notice another problem that gives that state the same cost.

@@ -65,7 +65,7 @@ The state is copied at each new best, so keep what never changes in the problem.
 | `checkpoint()` | The run without its problem, which `json.encode` or `bytes.encode` can write if they can write your state. |
 | `Run.resume(problem, checkpoint)` | Carries on. It fails with `Mismatch` if the problem gives the saved answer another cost. |
 
-A run fails with a `Fault` at a full cost that isn't finite, or a delta that's NaN or takes the cost to minus infinity. That ends it, but `best()` still has its answer.
+A run fails with a `Fault` at a full cost that isn't finite, a delta that's NaN or takes the cost to minus infinity, or its 2^56th step. That ends it, but `best()` still has its answer.
 
 ## Temperatures
 A move that's no worse is always accepted, and a worse one with a chance of e^(-delta / temperature). A run has three phases, and the steps of each count toward `advance`.
@@ -92,7 +92,7 @@ The defaults suit a run of unknown length. If you know your budget, spend most o
 bench/main.stet places the parts of a circuit. With 1,024 parts, 100 million steps took about 4 seconds on one core.
 
 ## What's proved
-These are proved for a problem whose four functions can be any that are deterministic and return, with an Int standing for a state or a move (proved.stet). They're about calls that return, and don't rule out a panic, as when a run counts past 2^56 steps.
+These are proved for a problem whose four functions can be any that are deterministic and return, with an Int standing for a state or a move (proved.stet). They're about calls that return. It's also proved that `advance` doesn't panic, except perhaps at the checks that are listed in the next section.
 
 **The answer**
 - After any advances, resyncs, faults and resumed checkpoints, the answer's full cost is no more than the start's, however wrong the deltas are.
@@ -103,7 +103,7 @@ These are proved for a problem whose four functions can be any that are determin
 **A step**
 - It calls `propose` once, `delta` once if there's a move, and `apply` at most once. It calls the full cost function at most once, and only if its delta puts the running cost below the best.
 - It makes the proposed move or stays put. It always makes a move whose delta is 0 or less, unless that's a fault, and never makes a worse one while calibrating or settling.
-- It ends the run exactly when a full cost isn't finite, or a delta takes the running cost to NaN or minus infinity. A move that takes it to plus infinity isn't made. After a fault, `advance` and `resync` fail and change nothing.
+- It ends the run exactly when a full cost isn't finite, a delta takes the running cost to NaN or minus infinity, or it's the 2^56th. A move that takes it to plus infinity isn't made. After a fault, `advance` and `resync` fail and change nothing.
 
 **Pauses**
 - Advancing in any pieces leaves the whole run, including its random state, exactly as one call of the same total length does.
@@ -116,6 +116,7 @@ These are proved for a problem whose four functions can be any that are determin
 
 ## What's checked at run time
 - The ranges of the settings, where a bad one panics.
+- That calibration's counts, sizes and temperatures are in range.
 - That a cooling's factor is from 0 to 1, as that cooling begins. The proofs about temperatures rely on this.
 - A checkpoint, as it's read. One with an impossible temperature, factor or count isn't read, and `resume` confirms its answer. It's proved that a run never has such a temperature, or a count that's above its steps.
 

@@ -71,8 +71,9 @@ pub data Progress {
   reheats: Int,
 }
 
-// A number from the problem that can't be compared with other costs.
-pub type Fault = cost_not_finite | bad_delta
+// What ends a run: a number from the problem that can't be compared with other costs, or a count of
+// steps that can go no higher. That takes decades, or a damaged checkpoint.
+pub type Fault = cost_not_finite | bad_delta | out_of_steps
 pub Fault is Json, Bytes
 
 Fault is Shown {
@@ -80,6 +81,7 @@ Fault is Shown {
     match self {
       :cost_not_finite => "the full cost of a state is NaN or infinite"
       :bad_delta => "a move's delta is NaN, or takes the cost to minus infinity"
+      :out_of_steps => "the run has counted 2^56 steps, which is the most that it can"
     }
   }
 }
@@ -114,6 +116,7 @@ type Search<State: Owned> {
   fault: Fault? = none,
 } where last_best_step <= steps
   // A checkpoint is tested against these as it's read.
+  claim @steps < Size.largest() or @fault is not none
   claim @accepted <= @steps
   claim @thermostat.steps_counted() <= @steps
 
@@ -242,6 +245,8 @@ pub fn Run.progress(self) -> Progress {
 }
 
 fn step<P: Problem>(problem: P, edit search: Search<P.State>) {
+  proved require search.fault is none
+
   spec was = old search
 
   // Only a real new best puts off a reheat, and a false alarm doesn't.
@@ -256,6 +261,7 @@ fn step<P: Problem>(problem: P, edit search: Search<P.State>) {
     search.thermostat.steps_counted() == was.thermostat.steps_counted() + 1
   }
 
+  if search.steps == Size.largest() - 1 { search.fault = :out_of_steps }  // This one is the last.
   search.steps += 1
   try_move(problem, edit search)
   search.thermostat.tick(steps_since_best: search.steps - search.last_best_step)

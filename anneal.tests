@@ -418,6 +418,7 @@ test "a checkpoint with an impossible number isn't read" {
 test "each failure says what went wrong" {
   expect "{Fault.cost_not_finite}" == "the full cost of a state is NaN or infinite"
   expect "{Fault.bad_delta}" == "a move's delta is NaN, or takes the cost to minus infinity"
+  expect "{Fault.out_of_steps}" == "the run has counted 2^56 steps, which is the most that it can"
   expect "{Mismatch {}}" == "the checkpoint's costs don't match this problem"
 }
 

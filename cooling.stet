@@ -44,6 +44,8 @@ pub fn Cooling.has_settled_for(self, steps: Count) -> Bool {
 
 // Moves on to the next step's temperature.
 pub fn Cooling.tick(edit self) {
+  proved require @age < Size.largest()
+
   claim if @schedule == :geometric { @temperature <= old @temperature }
 
   age = @age + 1

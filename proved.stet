@@ -143,7 +143,9 @@ pub fn take_a_move(edit run: Run<Unknown>) {
 
   // What looks like a new best is confirmed, and is kept if it is one.
   claim every User.delta(_, _) returned delta {
-    if User.apply called and was.running_cost + delta < was.best_cost and not run.has_ended() {
+    if User.apply called
+        and was.running_cost + delta < was.best_cost
+        and User.cost(run.current()).is_finite() {
       run.progress().running_cost == User.cost(run.current())
         and run.best_cost() == min(was.best_cost, User.cost(run.current()))
     }
@@ -152,7 +154,8 @@ pub fn take_a_move(edit run: Run<Unknown>) {
   run.advance(1) catch _ {}
 }
 
-// A step only ends a run at a number that can't be compared with other costs.
+// A step only ends a run at a number that can't be compared with other costs, or if it's the last
+// that can be counted.
 pub fn step_or_fault(edit run: Run<Unknown>) {
   spec running_cost = (old run).progress().running_cost
 
@@ -165,6 +168,10 @@ pub fn step_or_fault(edit run: Run<Unknown>) {
 
   claim if not (old run).has_ended() {
     (fails :cost_not_finite) == any User.cost(_) returned cost { not cost.is_finite() }
+  }
+
+  claim if not (old run).has_ended() and (fails :out_of_steps) {
+    run.progress().steps == Size.largest()
   }
 
   // So a move that goes up to infinity is only forbidden, even if its delta is finite.

@@ -93,6 +93,8 @@ pub fn Thermostat.observe(edit self, delta: F64, cost: F64) {
 
 // Ends a step.
 pub fn Thermostat.tick(edit self, steps_since_best: Int) {
+  proved require @phase() == :calibrating or @steps_counted() < Size.largest()
+
   // A cooling is never cut short, and a run that's still finding new bests is left alone.
   claim if @reheats != old @reheats { (old self).phase() == :settling and steps_since_best > 0 }
 

@@ -109,7 +109,7 @@ test "a checkpoint whose steps are near the most that can be counted ends withou
   nearly = read_with("cooling", "steps", "{most - 3}") else panic("it's read")
   var run = Run.resume(two_valleys(), nearly)
   run.advance(2)
-  expect run.advance(each(100, 1)) fails _
+  expect run.advance(each(100, 1)) fails :out_of_steps
   expect run.progress().steps == most and run.best() == 4
   expect not is_read_with("cooling", "steps", "{most}")
 }
