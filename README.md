@@ -102,6 +102,7 @@ These are proved for a problem whose four functions can be any that are determin
 
 **A step**
 - It calls `propose` once, `delta` once if there's a move, and `apply` at most once. It calls the full cost function at most once, and only if its delta puts the running cost below the best.
+- The running cost begins as the start's full cost, and a move adds its delta to it. While those sums match the full costs exactly, a step calls the full cost function only for a real new best.
 - It makes the proposed move or stays put. It always makes a move whose delta is 0 or less, unless that's a fault, and never makes a worse one while calibrating or settling.
 - It ends the run exactly when a full cost isn't finite, a delta takes the running cost to NaN or minus infinity, or it's the 2^56th. A move that takes it to plus infinity isn't made. After a fault, `advance` and `resync` fail and change nothing.
 

@@ -134,7 +134,11 @@ pub fn Run.new(
     result.is_sound() and result.start_cost() == (old problem).cost(old start)
   }
 
-  claim if succeeds { identical(result.best(), old start) }
+  claim if succeeds {
+    identical(result.best(), old start)
+      and identical(result.current(), old start)
+      and result.progress().running_cost == result.start_cost()
+  }
 
   cost = problem.cost(start)
   if not cost.is_finite() { fail :cost_not_finite }

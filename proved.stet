@@ -154,6 +154,26 @@ pub fn take_a_move(edit run: Run<Unknown>) {
   run.advance(1) catch _ {}
 }
 
+// The running cost is the sum of the deltas, and while that's the true cost there's no false alarm.
+pub fn step_without_drift(edit run: Run<Unknown>) {
+  spec was = (old run).progress()
+  spec from = (old run).current()
+
+  claim every User.delta(_, _) returned delta {
+    if User.apply called and User.cost never called {
+      run.progress().running_cost == was.running_cost + delta
+    }
+  }
+
+  claim every User.delta(_, move) returned delta {
+    if User.cost called and was.running_cost + delta == User.cost(User.apply(from, move)) {
+      run.best_cost() < was.best_cost
+    }
+  }
+
+  run.advance(1) catch _ {}
+}
+
 // A step only ends a run at a number that can't be compared with other costs, or if it's the last
 // that can be counted.
 pub fn step_or_fault(edit run: Run<Unknown>) {
