@@ -1,12 +1,52 @@
 // Compares the package with a plain annealer, which has no deltas, works out each temperature from
 // scratch and shares none of the package's code.
-import anneal { Calibration, Phase, Progress, Reheating, Run, Schedule, Settings }
+import anneal { Calibration, Phase, Progress, Reheating, Run, Schedule, Settings, TemperatureRange }
 import random { Rng }
 import ../problems { Ring }
 
+type Few = Int where 1 <= it <= 6
+type Tenths = Int where 1 <= it <= 9
+
+// Every setting, in sizes that get through all the phases in a short run.
+data Choices {
+  is_given: Bool,
+  samples: Few,
+  hot_tenths: Tenths,
+  cold_zeros: Tenths,
+  schedule: Schedule,
+  first_length: Few,
+  is_reheated: Bool,
+  patience: Few,
+  heat_tenths: Tenths,
+  stretch: Few,
+}
+
+// These aren't round, or a move could tie with the limit for being hopeless.
+const given = TemperatureRange { hot: 41.4213562, cold: 7.3205081 }
+
+fn Choices.hot_acceptance(self) -> F64 { F64(@hot_tenths) / 10.0 }
+fn Choices.cold_acceptance(self) -> F64 { 1.0 / F64(10.pow(@cold_zeros)) }
+fn Choices.heat(self) -> F64 { F64(@heat_tenths) / 10.0 }
+
+fn Choices.settings(self) -> Settings {
+  calibration = Calibration {
+    samples: @samples,
+    hot_acceptance: @hot_acceptance(),
+    cold_acceptance: @cold_acceptance(),
+  }
+
+  reheating = Reheating { patience: @patience, heat: @heat(), stretch: @stretch }
+  Settings {
+    temperatures: if @is_given { :given(given) } else { :calibrated(calibration) },
+    schedule: @schedule,
+    cooling_steps: @first_length,
+    reheating: if @is_reheated { reheating } else { none },
+  }
+}
+
 data Plain {
   ring: Ring,
-  schedule: Schedule,
+  choices: Choices,
   rng: Rng,
   place: Int = 0,
   best: Int = 0,
@@ -18,33 +58,39 @@ data Plain {
   cycle: List<Bool> = [],  // For each step since the last cooling began, whether it found a best.
 }
 
-const samples = 4
-const first_length = 6
-const patience = 3
+fn Plain.is_calibrating(self) -> Bool { not @choices.is_given and @sizes.size < @choices.samples }
 
-fn Plain.length(self) -> Int { first_length * 2.pow(@reheats) }
+fn Plain.length(self) -> Int { @choices.first_length * @choices.stretch.pow(@reheats) }
+
+// The first temperature, and the cold end as it is now.
+fn Plain.ends(self) -> (F64, F64) {
+  if @choices.is_given { return (given.hot, given.cold) }
+
+  mean = @sizes.sum() / F64(@sizes.size)
+  smallest = (@sizes + @late_gains).sorted()[0]
+  (mean / -@choices.hot_acceptance().ln(), smallest / -@choices.cold_acceptance().ln())
+}
 
 fn Plain.temperature(self) -> F64 {
-  if @sizes.size < samples or @cycle.size >= @length() { return 0.0 }
+  if @phase() != :cooling { return 0.0 }
 
-  cold = (@sizes + @late_gains).sorted()[0] / 1e9.ln()
-  first = @sizes.sum() / F64(samples) / 2.0.ln()
-  hot = if @reheats == 0 { first } else { first / 2.0 }
+  (first, cold) = @ends()
+  hot = if @reheats == 0 { first } else { max(first * @choices.heat(), cold) }
   done = F64(@cycle.size) / F64(@length())
-  match @schedule {
+  match @choices.schedule {
     :geometric => hot * (cold / hot).pow(done)
     :linear => hot + (cold - hot) * done
   }
 }
 
 fn Plain.phase(self) -> Phase {
-  if @sizes.size < samples { return :calibrating }
+  if @is_calibrating() { return :calibrating }
   if @cycle.size < @length() { :cooling } else { :settling }
 }
 
 fn Plain.step(edit self, number: Int) {
   temperature = @temperature()
-  is_calibrating = @sizes.size < samples
+  is_calibrating = @is_calibrating()
   if @ring.propose(@place, edit @rng) is some(next) {
     rise = @ring.costs[next] - @ring.costs[@place]
     if is_calibrating and rise != 0.0 { @sizes.push(rise.abs()) }
@@ -67,7 +113,9 @@ fn Plain.step(edit self, number: Int) {
   if is_calibrating { return }
 
   @cycle.push(is_best)
-  if @cycle.size >= @length() + patience and not @cycle.last_items(patience).has(true) {
+  patience = @choices.patience
+  has_stalled = @cycle.size >= @length() + patience and not @cycle.last_items(patience).has(true)
+  if has_stalled and @choices.is_reheated {
     @reheats += 1
     @cycle.clear()
   }
@@ -75,21 +123,10 @@ fn Plain.step(edit self, number: Int) {
 
 type Costs = List<i8> where it.size > 0
 
-test "a run agrees with a plain annealer at every step" (
-  costs: Costs,
-  schedule: Schedule,
-  seed: u8,
-) {
+test "a run agrees with a plain annealer at every step" (costs: Costs, choices: Choices, seed: u8) {
   ring = Ring { costs: costs.map(cost => F64(cost)) }
-  settings = Settings {
-    temperatures: :calibrated(Calibration { samples }),
-    schedule,
-    cooling_steps: first_length,
-    reheating: Reheating { patience },
-  }
-
-  var run = Run.new(ring, 0, random.new(seed), settings)
-  var plain = Plain { ring, schedule, rng: random.new(seed) }
+  var run = Run.new(ring, 0, random.new(seed), choices.settings())
+  var plain = Plain { ring, choices, rng: random.new(seed) }
   for step in 1..=200 {
     run.advance(1)
     plain.step(step)
