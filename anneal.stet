@@ -215,6 +215,9 @@ pub fn Run.resync(edit self) fails Fault {
     @progress().running_cost == cost and @best_cost() == min(cost, (old self).best_cost())
   }
 
+  // A best that's found this way puts off a reheat, as any other does.
+  claim if @best_cost() < (old self).best_cost() { @search.last_best_step == @search.steps }
+
   if @search.fault is none { confirm(@problem, edit @search) }
   if @search.fault is some(fault) { fail fault }
 }

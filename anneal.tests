@@ -124,6 +124,7 @@ test "resync finds a best that upward drift was hiding" {
   expect run.current() == 1 and run.best() == 0
   run.resync()
   expect run.best() == 1 and run.best_cost() == 0.0 and run.progress().running_cost == 0.0
+  expect run.progress().last_best_step == 1
 }
 
 test "resync changes nothing if the deltas are exact" {
@@ -222,6 +223,12 @@ test "a resync that meets a cost that isn't finite ends the run" {
   expect run.resync() fails :cost_not_finite
   expect run.advance(10) fails :cost_not_finite
   expect not run.best() and run.best_cost() == 0.0 and run.progress().steps == 1
+}
+
+test "rounding is measured against where the run is, and not against its best" {
+  var run = Run.new(Trap { actual: 1e15 }, false, random.new(1), brisk())
+  run.advance(100)
+  expect run.best_cost() == 0.0 and run.current() and run.progress().phase == :calibrating
 }
 
 test "a run that has cooled down takes no more worse moves" {
