@@ -455,3 +455,41 @@ test "a large state isn't copied by an ordinary step, a reheat or a pause" {
   expect run.progress().accepted > 1000 and run.progress().reheats > 900
   expect run.best_cost() == 0.0
 }
+
+// A Ring whose state also carries something large.
+data Laden { ring: Ring }
+data Traveler { place: Int, luggage: List<u8> }
+
+Laden is Problem {
+  State = Traveler
+  Move = Int
+
+  fn cost(self, traveler: Traveler) -> F64 { @ring.cost(traveler.place) }
+
+  fn propose(self, traveler: Traveler, edit rng: random.Rng) -> Int? {
+    @ring.propose(traveler.place, edit rng)
+  }
+
+  fn delta(self, traveler: Traveler, next: Int) -> F64 { @ring.delta(traveler.place, next) }
+  fn apply(self, edit traveler: Traveler, take next: Int) { traveler.place = next }
+}
+
+// Each of these happens tens of thousands of times, so a copy at any one of them would move
+// terabytes and run out of time.
+test "a large state isn't copied by a move of any kind, a reheat or a look at the run" {
+  settings = Settings {
+    ..steady(2.0),
+    cooling_steps: 3,
+    reheating: Reheating { patience: 1, heat: 1.0, stretch: 1 },
+  }
+
+  problem = Laden { ring: Ring { costs: [0.0, 0.0, 1.0, 2.0, 1.0] } }
+  start = Traveler { place: 0, luggage: List.filled(100_000_000, u8(1)) }
+  var run = Run.new(problem, start, random.new(1), settings)
+  for _ in 0..200_000 {
+    run.advance(1)
+    expect run.best().place == 0 and run.progress().running_cost == problem.cost(run.current())
+  }
+
+  expect run.progress().accepted > 100_000 and run.progress().reheats == 50_000
+}
