@@ -51,7 +51,7 @@ demo/main.stet improves a school's timetable, and saves and resumes the run on t
 | `delta` | Says how much the move would add to the cost. Infinity forbids it. | For each move |
 | `apply` | Makes the move. | For each move that's accepted |
 
-The state is copied at each new best, so keep what never changes in the problem. For a rule that a state may break on the way, use a finite penalty. Pauses are exact as long as these functions are deterministic.
+The state is copied at each new best, so keep what never changes in the problem. For a rule that a state may break on the way, use a finite penalty, and keep the whole cost under about 1e12 times the smallest change that matters. Pauses are exact as long as these functions are deterministic.
 
 ## A run
 | Call | What it does |
@@ -61,7 +61,7 @@ The state is copied at each new best, so keep what never changes in the problem.
 | `best()`, `best_cost()` | The answer so far, and its full cost. |
 | `current()`, `problem()` | Where the search is now, and the problem that you gave it. |
 | `progress()` | `steps`, `accepted`, `last_best_step`, `start_cost`, `best_cost`, `running_cost`, `temperature`, `phase` and `reheats`. |
-| `resync()` | Corrects the running cost with the full cost. Deltas that drift upward can hide a new best, so call it now and then if yours are only estimates. |
+| `resync()` | Corrects the running cost with the full cost. Deltas that drift upward can hide a new best, so call it now and then if yours are only estimates, or if your costs span more than about 12 digits, which makes their sum drift. |
 | `checkpoint()` | The run without its problem, which `json.encode` or `bytes.encode` can write if they can write your state. |
 | `Run.resume(problem, checkpoint)` | Carries on. It fails with `Mismatch` if the problem gives the saved answer another cost. |
 
@@ -98,7 +98,7 @@ These are proved for a problem whose four functions can be any that are determin
 - After any advances, resyncs, faults and resumed checkpoints, the answer's full cost is no more than the start's, however wrong the deltas are.
 - `best_cost()` is the full cost of `best()`, and no call on a run raises it. A state that only ties with the answer doesn't replace it.
 - If a step's move puts the running cost below the best, the new state is confirmed, and is kept if it's better. `resync` does the same for the current state.
-- If each delta either forbids its move or is no more than the true change, even after rounding, a run that has advanced with no fault answers with a state that's as good as any it has been in. With other deltas it can miss one.
+- If each delta either forbids its move or is no more than the true change, even after rounding, a run that has advanced with no fault answers with a state that's as good as any it has been in. With other deltas it can miss one, and that includes exact ones whose sum with the cost rounds upward.
 
 **A step**
 - It calls `propose` once, `delta` once if there's a move, and `apply` at most once. It calls the full cost function at most once, and only if its delta puts the running cost below the best.
@@ -125,4 +125,4 @@ These are proved for a problem whose four functions can be any that are determin
 - The chance of accepting a worse move, the calibrated temperatures, what calibration takes to be rounding, the shapes of the schedules, and a reheat's heat and length.
 - That ordinary steps don't copy the state, and that a long `advance` makes no calls beyond those of its steps.
 - That checkpoints read back, including those that the first release wrote.
-- That `progress()` agrees with a plain annealer at every step (tests/model.tests).
+- That a run follows each of its settings, and that `progress()` agrees with a plain annealer at every step (tests/model.tests).

@@ -197,8 +197,9 @@ pub fn Run.advance(edit self, steps: Size) fails Fault {
 }
 
 // Replaces the running cost with the full cost of the current state, which may make that a new
-// best. Deltas that drift upward hide new bests, so if yours are only estimates, call this now and
-// then. Unlike a pause, it can change what the run does next.
+// best. Upward drift hides new bests, so call this now and then if your deltas are only estimates,
+// or your costs span more than about 12 digits. Unlike a pause, it can change what the run does
+// next.
 pub fn Run.resync(edit self) fails Fault {
   spec cost = (old @problem).cost((old self).current())
 
