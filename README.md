@@ -91,6 +91,12 @@ The defaults suit a run of unknown length. If you know your budget, spend most o
 
 bench/main.stet places the parts of a circuit. With 1,024 parts, 100 million steps took about 4 seconds on one core.
 
+## Limits
+- **Drift isn't corrected for you,** on a timer or at a reheat. The running cost is a sum of deltas, and once it has drifted upward it can hide a new best. Even exact deltas drift if your costs span more than about 12 digits. Call `resync` now and then if yours do, or if your deltas are only estimates.
+- **A false alarm calls the full cost function.** That's a step that looks like a new best and isn't one. Rounding alone can raise one each time that a run returns to its best, which is rare on a large problem, but was 5% of the steps on one with two states. Exact deltas raise none if your costs are whole numbers below 2^53.
+- **A change of up to about 4e-15 of the cost is taken to be rounding,** even if it's exact, and no setting alters that. Such changes aren't annealed if there are larger ones too, so leave a huge fixed amount out of your cost.
+- **A checkpoint is trusted.** It has no checksum, and doesn't say which problem it's for, so keep it where it can't be damaged. `resume` confirms only the saved answer's cost. If you change the problem between saving and resuming, call `resync`, or the old running cost can hide new bests. If the change gives the answer another cost, `resume` fails, and you need a new run.
+
 ## What's proved
 These are proved for a problem whose four functions can be any that are deterministic and return, with an Int standing for a state or a move (proved.stet). They're about calls that return. It's also proved that `advance` doesn't panic, except perhaps at the checks that are listed in the next section.
 
