@@ -231,6 +231,20 @@ test "rounding is measured against where the run is, and not against its best" {
   expect run.best_cost() == 0.0 and run.current() and run.progress().phase == :calibrating
 }
 
+// A change of 1 is rounding at a cost of 2^48, and at no lower cost.
+test "rounding is measured against the cost before the move, and not after it" {
+  problem = Ring { costs: [2.0.powi(48) - 1.0, 2.0.powi(48)] }
+  settings = Settings { temperatures: :calibrated(Calibration { samples: 1 }) }
+  var rising = Run.new(problem, 0, random.new(1), settings)
+  rising.advance(1)
+  expect rising.progress().phase == :cooling
+  expect (rising.progress().temperature - 1.0 / 2.0.ln()).abs() < 1e-12
+
+  var falling = Run.new(problem, 1, random.new(1), settings)
+  falling.advance(1)
+  expect falling.progress().phase == :calibrating
+}
+
 test "a run that has cooled down takes no more worse moves" {
   range = TemperatureRange { hot: 10.0, cold: 1.0 }
   settings = Settings {
