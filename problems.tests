@@ -38,6 +38,9 @@ pub Ring is Problem {
 // From place 0, the lowest cost is on the other side of a hill, whichever way you go.
 pub fn two_valleys() -> Ring { Ring { costs: [2.0, 3.0, 5.0, 3.0, 0.0, 3.0, 5.0, 3.0] } }
 
+// From place 0, the only moves on offer are thousands of times smaller than the hills beyond them.
+pub fn shallow_dip() -> Ring { Ring { costs: [2.0, 2.001, 5.0, 0.0, 5.0, 2.001] } }
+
 // Every move has the same delta, and the state counts those that were applied.
 pub data Stairs { rise: F64 }
 
