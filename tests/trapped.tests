@@ -1,5 +1,5 @@
 // Runs whose calibrated temperatures are too low for the hills around them.
-import anneal { Checkpoint, Problem, Reheating, Run, Settings }
+import anneal { Checkpoint, Problem, Reheating, Run, Schedule, Settings }
 import bytes
 import json
 import math { tau }
@@ -83,4 +83,37 @@ test "thousands of reheats stay finite, and carry on the same through checkpoint
   paused.advance(1_000_000 % 37)
   expect json.encode(paused.checkpoint()) == json.encode(whole.checkpoint())
   expect whole.best_cost() == 0.0 and whole.progress().reheats > 5000
+}
+
+type Digits = Int where 1 <= it <= 12
+type Few = Int where 1 <= it <= 3
+type Tenths = Int where 1 <= it <= 9
+
+// A dip whose floor has a second hollow, with a hill on each side and a lower place beyond them.
+data Landscape {
+  hollow_tenths: Tenths,
+  hill_digits: Digits,
+  hill_steps: Few,
+  fixed_cost: i16,
+  unit_bits: i8,
+}
+
+fn Landscape.ring(self) -> Ring {
+  floor = [0.0, 1.0, F64(@hollow_tenths) / 10.0, 1.0]
+  slope = List.filled_by(@hill_steps, at => F64(at + 1) * 10.0.powi(@hill_digits))
+  costs = floor[..] + slope + [-5.0] + slope.reversed() + [1.0]
+  Ring { costs: costs.map(cost => (cost + F64(@fixed_cost)) * 2.0.powi(@unit_bits)) }
+}
+
+test "a run gets out of any dip, however high the hills are around it" (
+  landscape: Landscape,
+  schedule: Schedule,
+  heat_tenths: Tenths,
+  seed: u8,
+) {
+  ring = landscape.ring()
+  reheating = Reheating { patience: 10, heat: F64(heat_tenths) / 10.0, stretch: 1 }
+  var run = Run.new(ring, 0, random.new(seed), Settings { schedule, cooling_steps: 200, reheating })
+  while run.best() == 0 and run.progress().reheats < 200 { run.advance(100) }
+  expect run.best_cost() == ring.costs.min()
 }
