@@ -1,7 +1,7 @@
 # Notes
 
 ## Open questions
-- **May a reheat be hotter than the first cooling?** It never is. So a run that starts in a shallow dip is calibrated to that dip, and may never cross the hills around it: a ring of costs 2, 2.001, 5, 0, 5, 2.001 stays at 2. Its user has to give the temperatures. The alternative is to calibrate again after a reheat that found nothing.
+None.
 
 ## Rules that must always hold
 1. The answer is never worse than my starting state, by my full cost function, however wrong my deltas are.
@@ -10,6 +10,8 @@
 4. A run that I copy, or save and load, carries on exactly as the original would.
 5. A step that doesn't look like a new best never calls my full cost function, and never copies my state. No step asks for more than one move, or for its delta more than once.
 6. A run always gets to cool down before it's reheated, and one that has stalled is reheated.
+7. A run whose temperatures are calibrated, and that keeps falling back into the same dip, is reheated hotter. One whose temperatures I gave is never hotter than I said.
+8. Getting out of a dip calls none of my functions beyond what its steps call, and a run that's paused, or saved and loaded, at any point of it carries on exactly the same.
 
 ## Other rules
 - A state that only ties with the best doesn't replace it.
@@ -18,5 +20,5 @@
 - A move that would overflow the running cost is forbidden if it goes upward, and is a fault if it goes downward.
 - A reheat never starts below the cold end.
 - After a fault, every `advance` and `resync` fails the same way and changes nothing, even in a resumed run. The step that met the fault is counted.
-- A checkpoint isn't read if its temperature is outside 0 to its cooling's hot end, or isn't 0 after the cooling; if that cooling is hotter than the first, or its factor is outside 0 to 1; if its range isn't the one that was given; if it has a mean of no samples; or if it counts more accepted moves, samples, ignored moves, reheats or cooling steps than its steps allow, or more ignored moves than its patience; or if it has counted 2^56 steps and hasn't ended. A number that's changed within those limits isn't noticed.
-- A checkpoint keeps its run's settings. `resume` confirms only the saved answer's cost, so it can't notice another problem that gives that state the same cost.
+- A checkpoint isn't read if its temperature is outside 0 to its cooling's hot end, or isn't 0 after the cooling; if that cooling is hotter than the run's hot end, unless the run escalates and it's within the ceiling; if its factor is outside 0 to 1; if its range isn't the one that was given; if it has a mean of no samples; or if it counts more accepted moves, samples, ignored moves, reheats or cooling steps than its steps allow, or more ignored moves than its patience; or if it has counted 2^56 steps and hasn't ended. A number that's changed within those limits isn't noticed.
+- A checkpoint keeps its run's settings, so one from before `Reheating.escalates` can't turn that off.

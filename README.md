@@ -84,12 +84,22 @@ A move that's no worse is always accepted, and a worse one with a chance of e^(-
 | `Calibration.cold_acceptance` | 1e-9 | The last chance of accepting one of the smallest size. It can't be above `hot_acceptance` |
 | `Calibration.patience` | 1,000 | How many worse moves in a row to ignore as rounding, before such moves are measured too |
 | `Reheating.patience` | 1,000 | How many settling steps in a row with no new best are a stall |
-| `Reheating.heat` | 0.5 | The temperature after a reheat, as a fraction of the first |
+| `Reheating.heat` | 0.5 | The usual temperature after a reheat, as a fraction of the calibrated or given hot end |
 | `Reheating.stretch` | 2 | How many times longer each cooling is than the last |
+| `Reheating.escalates` | `true` | Whether a trapped run is reheated hotter, as below |
 
 The defaults suit a run of unknown length. If you know your budget, spend most of it on one cooling, as in `Settings { cooling_steps: 9_000_000 }` for ten million steps.
 
 bench/main.stet places the parts of a circuit. With 1,024 parts, 100 million steps took about 4 seconds on one core.
+
+## Getting out of a dip
+Calibration only sees the moves near the start, which may be far smaller than the hills around it. So **a run that stalls about where it last stalled is reheated ten times hotter than it last was.** "About where" is measured by the calibrated hot end. The two stalls' costs differ by no more than that, and the best cost has fallen by no more than a thousandth of it, which counts as polishing.
+
+- **How hot it gets.** The rule stops at 100 times the largest change in cost that the run has been offered, where 99% of such moves are accepted, or at the largest float. The run is reheated to that for as long as it keeps coming back. No reheat is cooler than the usual one.
+- **When it comes back down.** Every cooling still falls to the cold end. Once a stall is at another cost, better or worse, or the answer has really improved, the next reheat is the usual one.
+- **What it can't free.** It doesn't cross forbidden moves, or a hill that takes more than several hundred of the largest moves to climb. It doesn't notice a run that wanders among dips of different costs, or one whose running cost drifts by more than the hot end between stalls. And each tenfold rise takes a whole cooling, so a short run may end first. Give the temperatures for those, or for the last, a `stretch` of 1.
+- **What it costs.** A run at its optimum looks trapped too, and so does one whose gains are tiny beside its penalties. Part of each cooling then goes on heat that it doesn't need, and with a linear schedule that's most of it. The answer so far is never lost. `Reheating { escalates: false }` turns the rule off.
+- **Where it applies.** Only to calibrated temperatures, since those that you give are never exceeded. A checkpoint from an earlier release resumes with the rule on, and its second reheat from then is the first that can be hotter.
 
 ## Limits
 - **Drift isn't corrected for you,** on a timer or at a reheat. The running cost is a sum of deltas, and once it has drifted upward it can hide a new best. Even exact deltas drift if your costs span more than about 12 digits. Call `resync` now and then if yours do, or if your deltas are only estimates.
@@ -118,6 +128,8 @@ These are proved for a problem whose four functions can be any that are determin
 
 **Temperatures**
 - The temperature is never negative, infinite or NaN, and is 0 while calibrating or settling. A cooling never goes above its hot end, and a geometric one never warms up.
+- A run keeps its settings, and is never hotter than the temperatures that you gave.
+- If the rule for dips is on, a run that stalls at exactly the cost and best cost of its last stall is reheated hotter than it last was, unless that would pass its ceiling. The ceiling's value, and the margins for "about where", are only tested.
 - Calibration can't turn down worse moves for good. Each one counts toward its end, and only an improvement can set that count back.
 - A cooling is never cut short, and each step brings it nearer to its end. A run is reheated exactly when it has settled with no new best for as long as its patience.
 
@@ -129,6 +141,7 @@ These are proved for a problem whose four functions can be any that are determin
 
 ## What's only tested
 - The chance of accepting a worse move, the calibrated temperatures, what calibration takes to be rounding, the shapes of the schedules, and a reheat's heat and length.
+- That a trapped run gets out, in any unit of cost, and then returns to the usual heat (tests/trapped.tests, thermostat.tests).
 - That ordinary steps don't copy the state, and that a long `advance` makes no calls beyond those of its steps.
-- That checkpoints read back, including those that the first release wrote.
+- That checkpoints read back, including those that earlier releases wrote.
 - That a run follows each of its settings, and that `progress()` agrees with a plain annealer at every step (tests/model.tests).

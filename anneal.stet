@@ -8,6 +8,7 @@ import json { Json }
 import random { Rng }
 import ./calibration
 import ./cooling
+import ./escape { Cost, Standing }
 import ./thermostat { Thermostat }
 
 pub type Settings = thermostat.Settings
@@ -54,6 +55,8 @@ pub type Run<P: Problem> { problem: P, search: Search<P.State> }
   // A state that only ties with the best doesn't replace it.
   claim every pub method { @search.keeps_or_beats((old self).search) }
 
+  claim every pub method { identical(@settings(), (old self).settings()) }
+
   // A fault ends a run for good.
   claim every pub method {
     if (old self).has_ended() { identical(self, old self) }
@@ -98,8 +101,6 @@ Mismatch is Shown {
   fn text(self) -> LogLine { "the checkpoint's costs don't match this problem" }
 }
 
-type Cost = F64 where it.is_finite()
-
 // Everything that changes as a run advances. Nothing may be carried from one step to the next
 // outside this record, or a pause would change the result.
 type Search<State: Owned> {
@@ -134,6 +135,7 @@ pub fn Run.new(
     result.is_sound() and result.start_cost() == (old problem).cost(old start)
   }
 
+  claim if succeeds { identical(result.settings(), settings) }
   claim if succeeds {
     identical(result.best(), old start)
       and identical(result.current(), old start)
@@ -238,6 +240,7 @@ pub fn Run.progress(self) -> Progress {
   claim result.start_cost == @start_cost() and result.best_cost == @best_cost()
   claim 0.0 <= result.temperature <= F64.max_value()
   claim result.temperature == 0.0 or result.phase == :cooling
+  claim if @settings().temperatures is :given(given) { result.temperature <= given.hot }
 
   Progress {
     steps: @search.steps,
@@ -272,7 +275,8 @@ fn step<P: Problem>(problem: P, edit search: Search<P.State>) {
   if search.steps == Size.largest() - 1 { search.fault = :out_of_steps }  // This one is the last.
   search.steps += 1
   try_move(problem, edit search)
-  search.thermostat.tick(steps_since_best: search.steps - search.last_best_step)
+  standing = Standing { cost: search.running_cost, best_cost: search.best_cost }
+  search.thermostat.tick(steps_since_best: search.steps - search.last_best_step, standing)
 }
 
 fn try_move<P: Problem>(problem: P, edit search: Search<P.State>) {
@@ -328,6 +332,8 @@ fn confirm<P: Problem>(problem: P, edit search: Search<P.State>) {
 // The claims above are written in terms of these definitions, which are never compiled.
 
 pub spec fn Run.start_cost(self) -> F64 { @search.start_cost }
+
+pub spec fn Run.settings(self) -> Settings { @search.thermostat.settings }
 
 pub spec fn Run.has_ended(self) -> Bool { @search.fault is not none }
 

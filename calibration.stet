@@ -18,7 +18,7 @@ pub data Calibration {
   patience: Count = 1000,
 } where cold_acceptance <= hot_acceptance
 
-type Magnitude = F64 where 0.0 <= it <= F64.max_value()
+pub type Magnitude = F64 where 0.0 <= it <= F64.max_value()
 
 pub type Sampler {
   calibration: Calibration,

@@ -3,6 +3,7 @@ import bytes { Bytes }
 import json { Json }
 import ./calibration { Calibration, Sampler }
 import ./cooling { Cooling, Count, Schedule, TemperatureRange }
+import ./escape { Escape, Standing }
 
 pub data Settings {
   temperatures: Temperatures = :calibrated(Calibration {}),
@@ -25,15 +26,28 @@ pub data Reheating {
   // How many times longer each cooling is than the last. A run can't know how far it will be
   // advanced, so this is how a long one comes to cool slowly.
   stretch: Count = 2,
+
+  // Whether a run that keeps coming back to the same dip is reheated hotter each time. That never
+  // happens if its temperatures were given.
+  escalates: Bool = true,
 }
 
 // While a run is calibrating or settling its temperature is 0, so it only takes moves that are no
 // worse.
 pub type Phase = calibrating | cooling | settling
 
-pub type Thermostat { settings: Settings, stage: Stage, pub readonly reheats: Size = 0 }
-  // No cooling is hotter than the first, and temperatures that were given are never changed.
-  claim if @stage is :annealing(whole, cooling) { cooling.range.hot <= whole.hot }
+pub type Thermostat {
+  pub readonly settings: Settings,
+  stage: Stage,
+  pub readonly reheats: Size = 0,
+  escape: Escape = Escape.new(),
+}
+  // Only an escape is hotter than the range, and temperatures that were given are never changed.
+  claim if @stage is :annealing(whole, cooling) {
+    cooling.range.hot <= whole.hot
+      or (@settings.escalates() and cooling.range.hot <= @escape.ceiling)
+  }
+
   claim if @settings.temperatures is :given(given) {
     @stage is :annealing(whole, _) and whole == given
   }
@@ -56,6 +70,7 @@ pub fn Thermostat.new(settings: Settings) -> Thermostat {
 
 pub fn Thermostat.temperature(self) -> F64 {
   claim result == 0.0 or @phase() == :cooling
+  claim if @settings.temperatures is :given(given) { result <= given.hot }
 
   match @stage {
     :sampling(_) => 0.0
@@ -82,6 +97,7 @@ pub fn Thermostat.steps_counted(self) -> Int {
 pub fn Thermostat.observe(edit self, delta: F64, cost: F64) {
   claim identical(@temperature(), (old self).temperature()) and @phase() == (old self).phase()
 
+  @escape.observe(delta)
   match edit @stage {
     :sampling(sampler) => sampler.add(delta, cost)
     :annealing(range, cooling) => if cooling.is_done()
@@ -92,7 +108,7 @@ pub fn Thermostat.observe(edit self, delta: F64, cost: F64) {
 }
 
 // Ends a step.
-pub fn Thermostat.tick(edit self, steps_since_best: Int) {
+pub fn Thermostat.tick(edit self, steps_since_best: Int, standing: Standing) {
   proved require @phase() == :calibrating or @steps_counted() < Size.largest()
 
   // A cooling is never cut short, and a run that's still finding new bests is left alone.
@@ -103,7 +119,17 @@ pub fn Thermostat.tick(edit self, steps_since_best: Int) {
 
   claim if @reheats != old @reheats { @phase() == :cooling and @temperature() > 0.0 }
 
-  // Otherwise a cooling gets one step nearer to its end.
+  // A run that stalls just where it last did is reheated hotter, unless it's at the ceiling.
+  claim if @reheats != old @reheats and @settings.escalates() {
+    @escape.last_stall == standing
+      and (old @escape.last_stall != standing
+        or @temperature() > (old self).hot_end()
+        or @temperature() >= @escape.ceiling)
+  }
+
+  claim if @reheats == old @reheats { identical(@escape, old @escape) }
+
+  // Unless it's reheated, a cooling gets one step nearer to its end.
   claim if @reheats == old @reheats and old @stage is :annealing(_, was) {
     @stage is :annealing(_, now) and now.steps_settled() == was.steps_settled() + 1
   }
@@ -115,7 +141,12 @@ pub fn Thermostat.tick(edit self, steps_since_best: Int) {
     :annealing(range, cooling) => {
       cooling.tick()
       if @settings.reheating is some(rule) and rule.has_stalled(cooling, steps_since_best) {
-        cooling = Cooling.new(@settings.schedule, rule.range(range), rule.length(cooling.length))
+        var next = rule.range(range)
+        if @settings.escalates() and @escape.has_come_back(standing, scale: range.hot) {
+          next.hot = max(next.hot, @escape.hotter_than(cooling.range.hot))
+        }
+
+        cooling = Cooling.new(@settings.schedule, next, rule.length(cooling.length))
         @reheats += 1
       }
     }
@@ -130,9 +161,18 @@ pub spec fn Thermostat.is_due(self, steps_since_best: Int) -> Bool {
     and steps_since_best >= rule.patience
 }
 
+// The temperature that the latest cooling began at.
+spec fn Thermostat.hot_end(self) -> F64 {
+  if @stage is :annealing(_, cooling) { cooling.range.hot } else { 0.0 }
+}
+
 // The most worse moves in a row that calibration can still turn down.
 pub spec fn Thermostat.refusals_left(self) -> Int {
   if @stage is :sampling(sampler) { sampler.refusals_left() } else { 0 }
+}
+
+fn Settings.escalates(self) -> Bool {
+  @temperatures is :calibrated(_) and @reheating is some(rule) and rule.escalates
 }
 
 fn first_cooling(settings: Settings, range: TemperatureRange) -> Stage {

@@ -1,3 +1,7 @@
+import ./escape { Standing }
+
+const unmoved = Standing { cost: 1.0, best_cost: 1.0 }
+
 fn thermostat(reheating: Reheating?) -> Thermostat {
   range = TemperatureRange { hot: 9.0, cold: 1.0 }
   Thermostat.new(Settings {
@@ -14,7 +18,7 @@ fn temperatures(take thermostat: Thermostat, steps: Int, bests: [Int] = []) -> L
   for step in 1..=steps {
     seen.push(thermostat.temperature())
     if bests.has(step) { last_best = step }
-    thermostat.tick(steps_since_best: step - last_best)
+    thermostat.tick(steps_since_best: step - last_best, unmoved)
   }
 
   seen
@@ -58,7 +62,7 @@ fn range_after(temperatures: Temperatures, delta: F64, at: Int) -> TemperatureRa
   var heater = Thermostat.new(Settings { temperatures, cooling_steps: 2, reheating }), step = 1
   while heater.reheats == 0 {
     heater.observe(if step == at { delta } else { 1000.0 }, cost: 1.0)
-    heater.tick(steps_since_best: step)
+    heater.tick(steps_since_best: step, unmoved)
     step += 1
   }
 
@@ -79,4 +83,50 @@ test "only a small improvement after the cooling lowers the cold end" {
 test "temperatures that were given are never changed" {
   range = TemperatureRange { hot: 900.0, cold: 100.0 }
   expect range_after(:given(range), -1.0, at: 3) == range
+}
+
+// The hot end of each reheat as a multiple of the first temperature, which is 1 / ln 2, if the run
+// stalls at each of these costs and best costs in turn. Its one sample is a move of 1.
+fn reheats_after(stalls: [(F64, F64)], largest_move: F64 = 1e6) -> List<F64> {
+  var heater = Thermostat.new(Settings {
+    temperatures: :calibrated(Calibration { samples: 1 }),
+    cooling_steps: 1,
+    reheating: Reheating { patience: 1, stretch: 1 },
+  })
+
+  heater.observe(1.0, cost: 100.0)
+  heater.tick(steps_since_best: 1, unmoved)
+  first = heater.temperature()
+  var multiples = List<F64>()
+  for (cost, best_cost) in stalls {
+    heater.observe(largest_move, cost)
+    for _ in 0..2 {
+      heater.tick(steps_since_best: 1, Standing { cost, best_cost })
+    }
+
+    multiples.push((heater.temperature() / first * 10.0).round() / 10.0)
+  }
+
+  multiples
+}
+
+test "each return to the same cost is reheated ten times hotter, up to the ceiling" {
+  same = List.filled(6, (9.0, 9.0))
+  expect reheats_after(same) == [0.5, 5.0, 50.0, 500.0, 5000.0, 50_000.0]
+  expect reheats_after(same, largest_move: each(3.0, -3.0)) == [0.5, 5.0, 50.0, 207.9, 207.9, 207.9]
+}
+
+test "a run that stalls at another cost is back at the usual heat, until it's trapped there" {
+  elsewhere = each(7.5, 10.5)
+  expect reheats_after([(9.0, 0.0), (9.0, 0.0), (9.0, 0.0), (elsewhere, 0.0), (elsewhere, 0.0)])
+    == [0.5, 5.0, 50.0, 0.5, 5.0]
+}
+
+test "a cost within the first temperature of the last is the same dip" {
+  expect reheats_after([(9.0, 0.0), (each(7.6, 10.4), 0.0)]) == [0.5, 5.0]
+}
+
+test "a better answer is getting somewhere, unless it gains under a thousandth of that" {
+  expect reheats_after([(9.0, 9.0), (8.9985, 8.9985)]) == [0.5, 0.5]
+  expect reheats_after([(9.0, 9.0), (8.9986, 8.9986)]) == [0.5, 5.0]
 }

@@ -1,11 +1,11 @@
 // Which checkpoints are read, and which are refused.
-import anneal { Calibration, Checkpoint, Run, Settings }
+import anneal { Calibration, Checkpoint, Progress, Run, Settings }
 import bytes
 import json
 import random
-import ../problems { Ring, brisk, steady, two_valleys }
+import ../problems { Ring, brisk, shallow_dip, steady, two_valleys }
 
-// The first release wrote these, so don't write them again to make a test pass. saved/ doesn't
+// Earlier releases wrote these, so don't write them again to make a test pass. saved/ doesn't
 // record a generic type, so nothing else would notice if a Checkpoint's own fields changed.
 const old_checkpoints = embed "checkpoints/"
 
@@ -23,12 +23,26 @@ fn old_checkpoint(name: Str) -> Checkpoint<Int> {
   bytes.try_decode<Checkpoint<Int>>(old_file("{name}.bin")) else panic("it reads back")
 }
 
+// A run's checkpoint, without what the first release didn't keep track of.
+fn as_first_saved(run: Run<Ring>) -> Text {
+  var tree = json.decode<json.Tree>(json.encode(run.checkpoint()))
+  _ = tree.remove_at(["search", "thermostat", "escape"])
+  tree.json()
+}
+
 test "a checkpoint from the first release is still the same run" {
   (name, steps) = each(("calibrating", 3), ("cooling", 12), ("settling", 28), ("reheated", 45))
   resumed = Run.resume(two_valleys(), old_checkpoint(name))
   var fresh = Run.new(two_valleys(), 2, random.new(1), brisk())
   fresh.advance(steps)
-  expect json.encode(resumed.checkpoint()) == json.encode(fresh.checkpoint())
+  expect as_first_saved(resumed) == as_first_saved(fresh)
+}
+
+test "a run that an earlier release saved in its dip gets out" {
+  var run = Run.resume(shallow_dip(), old_checkpoint("trapped"))
+  expect run.progress() is Progress { steps: 20_000, reheats: 1, .. } and run.best_cost() == 2.0
+  run.advance(1_000_000)
+  expect run.best_cost() == 0.0
 }
 
 test "a run that had ended in the first release has still ended" {
@@ -122,6 +136,24 @@ test "a checkpoint can't be hotter than its first cooling, or than it was told t
   expect is_read_with("reheated", "{cooling}.range.hot", "4")
   expect not is_read_with("reheated", "{cooling}.range.hot", "4.1")
   expect not is_read_with("ended", "thermostat.stage.annealing.0.hot", "2")
+}
+
+test "a checkpoint can only be hotter than that if it's escaping, and under its ceiling" {
+  var run = Run.new(shallow_dip(), 0, random.new(1), brisk())
+  while run.progress().temperature < 0.005 { run.advance(1) }
+  text = json.encode(run.checkpoint())
+  expect json.try_decode<Checkpoint<Int>>(text) is not none
+
+  changed = each(
+    text.replace(`"escalates":true`, `"escalates":false`),
+    text.replace(`"ceiling":`, `"ceiling":0.005,"unknown":`),
+    text.replace(`"ceiling":`, `"ceiling":"Infinity","unknown":`),
+    text.replace(`"cost":`, `"cost":"NaN","unknown":`),
+  )
+
+  expect json.try_decode<Checkpoint<Int>>(changed) is none
+  expect json.try_decode<Checkpoint<Int>>(text.replace(`"cost":`, `"cost":1,"unknown":`))
+    is not none
 }
 
 test "bytes are tested as JSON is" {

@@ -19,6 +19,7 @@ data Choices {
   patience: Few,
   heat_tenths: Tenths,
   stretch: Few,
+  escalates: Bool,
 }
 
 // These aren't round, or a move could tie with the limit for being hopeless.
@@ -35,7 +36,13 @@ fn Choices.settings(self) -> Settings {
     cold_acceptance: @cold_acceptance(),
   }
 
-  reheating = Reheating { patience: @patience, heat: @heat(), stretch: @stretch }
+  reheating = Reheating {
+    patience: @patience,
+    heat: @heat(),
+    stretch: @stretch,
+    escalates: @escalates,
+  }
+
   Settings {
     temperatures: if @is_given { :given(given) } else { :calibrated(calibration) },
     schedule: @schedule,
@@ -53,7 +60,10 @@ data Plain {
   moves: Int = 0,
   last_best_step: Int = 0,
   sizes: List<F64> = [],
-  late_gains: List<F64> = [],  // The improvements that were made after a cooling had ended.
+  late_gains: List<F64> = [],     // The improvements that were made after a cooling had ended.
+  offers: List<F64> = [],         // The size of every move that was proposed.
+  stalls: List<(F64, F64)> = [],  // The cost and the best cost at each reheat.
+  reheated_to: F64 = 0.0,
   reheats: Int = 0,
   cycle: List<Bool> = [],  // For each step since the last cooling began, whether it found a best.
 }
@@ -75,12 +85,29 @@ fn Plain.temperature(self) -> F64 {
   if @phase() != :cooling { return 0.0 }
 
   (first, cold) = @ends()
-  hot = if @reheats == 0 { first } else { max(first * @choices.heat(), cold) }
+  hot = if @reheats == 0 { first } else { @reheated_to }
   done = F64(@cycle.size) / F64(@length())
   match @choices.schedule {
     :geometric => hot * (cold / hot).pow(done)
     :linear => hot + (cold - hot) * done
   }
+}
+
+fn Plain.is_trapped(self) -> Bool {
+  [(cost_before, best_before), (cost, best)] = @stalls.last_items(2) else return false
+  first = @ends().0
+  cost_before - first <= cost <= cost_before + first and best >= best_before - 0.001 * first
+}
+
+fn Plain.reheat(edit self) {
+  @stalls.push((@ring.costs[@place], @ring.costs[@best]))
+  (first, cold) = @ends()
+  usual = max(first * @choices.heat(), cold)
+  hotter = min(@reheated_to * 10.0, (@offers.max() else 0.0) * 100.0)
+  is_hotter = @choices.escalates and not @choices.is_given and @is_trapped() and hotter > usual
+  @reheated_to = if is_hotter { hotter } else { usual }
+  @reheats += 1
+  @cycle.clear()
 }
 
 fn Plain.phase(self) -> Phase {
@@ -93,6 +120,7 @@ fn Plain.step(edit self, number: Int) {
   is_calibrating = @is_calibrating()
   if @ring.propose(@place, edit @rng) is some(next) {
     rise = @ring.costs[next] - @ring.costs[@place]
+    @offers.push(rise.abs())
     if is_calibrating and rise != 0.0 { @sizes.push(rise.abs()) }
     if @cycle.size >= @length() and rise < 0.0 { @late_gains.push(-rise) }
 
@@ -115,10 +143,7 @@ fn Plain.step(edit self, number: Int) {
   @cycle.push(is_best)
   patience = @choices.patience
   has_stalled = @cycle.size >= @length() + patience and not @cycle.last_items(patience).has(true)
-  if has_stalled and @choices.is_reheated {
-    @reheats += 1
-    @cycle.clear()
-  }
+  if has_stalled and @choices.is_reheated { @reheat() }
 }
 
 type Costs = List<i8> where it.size > 0

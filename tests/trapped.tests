@@ -1,10 +1,10 @@
 // Runs whose calibrated temperatures are too low for the hills around them.
-import anneal { Checkpoint, Problem, Reheating, Run, Schedule, Settings }
+import anneal { Checkpoint, Problem, Reheating, Run, Schedule, Settings, TemperatureRange }
 import bytes
 import json
 import math { tau }
 import random { Rng }
-import ../problems { Ring, shallow_dip }
+import ../problems { Meter, Metered, Ring, shallow_dip }
 
 // Is reheated about every hundred steps.
 fn restless() -> Settings {
@@ -83,6 +83,52 @@ test "thousands of reheats stay finite, and carry on the same through checkpoint
   paused.advance(1_000_000 % 37)
   expect json.encode(paused.checkpoint()) == json.encode(whole.checkpoint())
   expect whole.best_cost() == 0.0 and whole.progress().reheats > 5000
+}
+
+test "getting out of a dip pays only for its moves, and for the new best" {
+  var run = Run.new(Metered { ring: shallow_dip() }, 0, random.new(1), restless())
+  run.advance(5000)
+  expect run.best_cost() == 0.0 and Meter.full_cost.calls.size == 2
+  expect Meter.propose.calls.size == 5000 and Meter.delta.calls.size == 5000
+  expect Meter.apply.calls.size == run.progress().accepted
+}
+
+test "a trapped run is never hotter than the temperatures that were given" {
+  set_time_limit(120s)
+  settings = Settings { temperatures: :given(TemperatureRange { hot: 0.001, cold: 0.00001 }) }
+  var run = Run.new(shallow_dip(), 0, random.new(1), settings)
+  for _ in 0..1_000_000 {
+    expect run.progress().temperature <= 0.001
+    run.advance(1)
+  }
+
+  expect run.best_cost() == 2.0
+}
+
+test "a run that doesn't escalate is step for step what it was before that rule" {
+  set_time_limit(120s)
+  settings = Settings { reheating: Reheating { escalates: false } }
+  var run = Run.new(shallow_dip(), 0, random.new(1), settings), digest: u64 = 0
+  for _ in 0..1_000_000 {
+    run.advance(1)
+    digest = digest *% 31 +% u64(run.current()) +% run.progress().temperature.bits()
+  }
+
+  // The last release without the rule gave this digest, with its default settings.
+  expect digest == 2292301103172257269 and run.best_cost() == 2.0
+}
+
+test "a run whose moves are as large as a float can be stays finite" {
+  cliff = Ring { costs: [0.0, each(F64.max_value(), F64.max_value() / 50.0)] }
+  var run =
+    Run.new(cliff, 0, random.new(1), Settings { ..restless(), schedule: each(Schedule.all) })
+  var hottest = 0.0
+  for _ in 0..3000 {
+    run.advance(1)
+    hottest = max(hottest, run.progress().temperature)
+  }
+
+  expect hottest == F64.max_value()
 }
 
 type Digits = Int where 1 <= it <= 12

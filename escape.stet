@@ -1,0 +1,46 @@
+// Notices when coolings keep bringing a run back to the same dip, and says how hot to try next.
+import bytes { Bytes }
+import json { Json }
+import ./calibration { Magnitude }
+import ./cooling { Temperature }
+
+pub type Cost = F64 where it.is_finite()
+
+// Where a run stands, by its running cost and its answer's cost.
+pub data Standing { cost: Cost, best_cost: Cost }
+
+pub type Escape {
+  // A hundred times the largest change in cost on offer so far. That's hot enough to accept 99% of
+  // any such move, so more heat would only waste steps.
+  pub readonly ceiling: Magnitude = 0.0,
+  pub readonly last_stall: Standing? = none,
+}
+
+pub Escape is Json, Bytes
+
+pub fn Escape.new() -> Escape { Escape {} }
+
+// Takes note of a move that was proposed.
+pub fn Escape.observe(edit self, delta: F64) {
+  enough = 100.0 * delta.abs()
+  if enough > @ceiling { @ceiling = min(enough, F64.max_value()) }
+}
+
+// Takes note of a stall, and returns whether the run has come back to where it last stalled. Costs
+// are compared by the calibrated hot end, so neither their unit nor a fixed amount matters. A run
+// can end in any hollow of a rough dip, so that margin is wide. It's narrow for a better answer,
+// since a run that's still finding those is getting somewhere, unless it's only polishing.
+pub fn Escape.has_come_back(edit self, now: Standing, scale: Temperature) -> Bool {
+  claim if old @last_stall == now { result }
+
+  last = replace(edit @last_stall, now) else return false
+  (now.cost - last.cost).abs() <= scale and last.best_cost - now.best_cost <= scale / 1000.0
+}
+
+// The hot end to try after one that brought the run back. Coolings get longer, so a run only has a
+// few in which to find the heat that it needs.
+pub fn Escape.hotter_than(self, last: Temperature) -> Magnitude {
+  claim result > last or result == @ceiling
+
+  min(10.0 * last, @ceiling)
+}
