@@ -41,6 +41,24 @@ pub fn two_valleys() -> Ring { Ring { costs: [2.0, 3.0, 5.0, 3.0, 0.0, 3.0, 5.0,
 // From place 0, the only moves on offer are thousands of times smaller than the hills beyond them.
 pub fn shallow_dip() -> Ring { Ring { costs: [2.0, 2.001, 5.0, 0.0, 5.0, 2.001] } }
 
+// A ring whose first move only differs by rounding, and whose way out is rarely proposed.
+pub data Ripple { ring: Ring = Ring { costs: [0.3, 0.1 + 0.2, 1e9, 0.0, 1.0] } }
+
+pub Ripple is Problem {
+  State = Int
+  Move = Int
+
+  fn cost(self, place: Int) -> F64 { @ring.cost(place) }
+
+  fn propose(self, place: Int, edit rng: Rng) -> Int? {
+    if place != 0 { return @ring.propose(place, edit rng) }
+    if rng.below(5000) == 0 { @ring.costs.size - 1 } else { 1 }
+  }
+
+  fn delta(self, place: Int, next: Int) -> F64 { @ring.delta(place, next) }
+  fn apply(self, edit place: Int, take next: Int) { place = next }
+}
+
 // Every move has the same delta, and the state counts those that were applied.
 pub data Stairs { rise: F64 }
 

@@ -4,7 +4,7 @@ import bytes
 import json
 import math { tau }
 import random { Rng }
-import ../problems { Meter, Metered, Ring, shallow_dip }
+import ../problems { Meter, Metered, Ring, Ripple, shallow_dip }
 
 // Is reheated about every hundred steps.
 fn restless() -> Settings {
@@ -162,4 +162,19 @@ test "a run gets out of any dip, however high the hills are around it" (
   var run = Run.new(ring, 0, random.new(seed), Settings { schedule, cooling_steps: 200, reheating })
   while run.best() == 0 and run.progress().reheats < 200 { run.advance(100) }
   expect run.best_cost() == ring.costs.min()
+}
+
+test "a run that was calibrated on rounding gets out once it meets a real move" {
+  set_time_limit(120s)
+  settings = Settings { reheating: Reheating { escalates: each(true, false) } }
+  var freed = 0
+  for seed in 1..=20 {
+    var run = Run.new(Ripple {}, 0, random.new(seed), settings)
+
+    // No answer is lower than 0, so the rest of the ten million steps couldn't change it.
+    while run.best_cost() > 0.0 and run.progress().steps < 10_000_000 { run.advance(10_000) }
+    if run.best_cost() == 0.0 { freed += 1 }
+  }
+
+  expect freed >= 15
 }
