@@ -130,3 +130,46 @@ test "a better answer is getting somewhere, unless it gains under a thousandth o
   expect reheats_after([(9.0, 9.0), (8.9985, 8.9985)]) == [0.5, 0.5]
   expect reheats_after([(9.0, 9.0), (8.9986, 8.9986)]) == [0.5, 5.0]
 }
+
+// At a cost of 1, a move that's rounding, or a real one of about this many decimal digits.
+type Offer = rounding | rise(Digits) | fall(Digits)
+type Digits = Int where -14 <= it <= 20
+type Few = Int where 1 <= it <= 4
+type Tenths = Int where 1 <= it <= 9
+
+fn Offer.delta(self) -> F64 {
+  match self {
+    :rounding => F64.epsilon()
+    :rise(digits) => 10.0.powi(digits)
+    :fall(digits) => -(10.0.powi(digits))
+  }
+}
+
+test "after measuring rounding, a run is hot enough for every real move by its next reheat" (
+  first: Offer,
+  later: List<Offer>,
+  extra_samples: Few,
+  heat_tenths: Tenths,
+  escalates: Bool,
+) {
+  heat = F64(heat_tenths) / 10.0
+  var heater = Thermostat.new(Settings {
+    temperatures: :calibrated(Calibration { samples: 1 + extra_samples, patience: 2 }),
+    cooling_steps: 2,
+    reheating: Reheating { patience: 2, heat, stretch: 1, escalates },
+  })
+
+  var needed = 0.0, hottest = 0.0
+  for offer in [first, :rounding, :rounding][..] + later + List.filled(10, Offer.rounding) {
+    if offer != :rounding { needed = max(needed, offer.delta().abs() / 2.0.ln()) }
+    reheats = heater.reheats
+    heater.observe(offer.delta(), cost: 1.0)
+    heater.tick(steps_since_best: 2, unmoved)
+    hottest = max(hottest, heater.temperature())
+    if heater.reheats > reheats {
+      expect hottest >= needed and heater.temperature() >= needed * heat
+    }
+  }
+
+  expect heater.reheats > 0
+}
