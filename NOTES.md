@@ -17,6 +17,7 @@ None.
 - A state that only ties with the best doesn't replace it.
 - A false alarm corrects the running cost, and doesn't count as progress toward putting off a reheat.
 - Calibration ignores forbidden moves, and changes of at most 16 epsilons (about 4e-15) of the cost, which it takes to be rounding. Once it has ignored `Calibration.patience` worse moves of that size, with no sample or improvement among them, it measures every change. A run whose moves are all forbidden or change nothing stays in the calibrating phase.
+- A run's temperatures count as coming from rounding once its calibration has run out of patience, even if some of its samples were real. A checkpoint from before that was recorded counts if its hot end was made for a move that's rounding at the cost where it next stalls.
 - A move that would overflow the running cost is forbidden if it goes upward, and is a fault if it goes downward.
 - A reheat never starts below the cold end.
 - After a fault, every `advance` and `resync` fails the same way and changes nothing, even in a resumed run. The step that met the fault is counted.

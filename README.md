@@ -73,6 +73,8 @@ A move that's no worse is always accepted, and a worse one with a chance of e^(-
 2. **Cooling.** The temperature falls from hot to cold.
 3. **Settling.** The temperature is 0. If that finds improvements too small for a calibrated cold end, later coolings go colder. Once new bests stop coming, the run is reheated where it stands, and cools again for longer.
 
+If calibration meets only moves that look like rounding, it ends up measuring those, and the temperatures are tiny. Whenever such a run has met a real move that's too large for its hot end, the next reheat raises the hot end to give that move the `hot_acceptance`, and starts there. The cold end stays. That doesn't depend on `escalates`, and applies to checkpoints from earlier releases too.
+
 | Setting | Default | Meaning |
 |-|-|-|
 | `temperatures` | `:calibrated(Calibration {})` | Or `:given(TemperatureRange { hot, cold })`, which skips calibration |
@@ -129,7 +131,7 @@ These are proved for a problem whose four functions can be any that are determin
 **Temperatures**
 - The temperature is never negative, infinite or NaN, and is 0 while calibrating or settling. A cooling never goes above its hot end, and a geometric one never warms up.
 - A run keeps its settings, and is never hotter than the temperatures that you gave.
-- If the rule for dips is on, a run that stalls at exactly the cost and best cost of its last stall is reheated hotter than it last was, unless that would pass its ceiling. The ceiling's value, and the margins for "about where", are only tested.
+- If the rule for dips is on, a run that stalls at exactly the cost and best cost of its last stall is reheated at least ten times hotter than it last was, or else at least to its ceiling. The ceiling's value, the margins for "about where" and which costs a step hands to the rule are only tested.
 - Calibration can't turn down worse moves for good. Each one counts toward its end, and only an improvement can set that count back.
 - A cooling is never cut short, and each step brings it nearer to its end. A run is reheated exactly when it has settled with no new best for as long as its patience.
 
@@ -140,7 +142,7 @@ These are proved for a problem whose four functions can be any that are determin
 - A checkpoint, as it's read. One with an impossible temperature, factor or count isn't read, and `resume` confirms its answer. It's proved that a run never has such a temperature, or a count that's above its steps.
 
 ## What's only tested
-- The chance of accepting a worse move, the calibrated temperatures, what calibration takes to be rounding, the shapes of the schedules, and a reheat's heat and length.
+- The chance of accepting a worse move, the calibrated temperatures, what calibration takes to be rounding, that a run outgrows temperatures that came from rounding, the shapes of the schedules, and a reheat's heat and length.
 - That a trapped run gets out, in any unit of cost, and then returns to the usual heat (tests/trapped.tests, thermostat.tests).
 - That ordinary steps don't copy the state, and that a long `advance` makes no calls beyond those of its steps.
 - That checkpoints read back, including those that earlier releases wrote.

@@ -40,7 +40,7 @@ pub fn Sampler.add(edit self, delta: F64, cost: F64) {
   if delta == 0.0 { return }
 
   // If moves that look like rounding are all that a run has, they need a temperature too.
-  if @ignored < @calibration.patience {
+  if not @has_given_up() {
     is_noise = is_rounding_noise(delta, cost)
     @ignored = if is_noise and delta > 0.0 { @ignored + 1 } else { 0 }
     if is_noise { return }
@@ -51,6 +51,9 @@ pub fn Sampler.add(edit self, delta: F64, cost: F64) {
   @mean += (size - @mean) / F64(@count)  // A plain sum could overflow.
   @smallest = min(@smallest, size)
 }
+
+// Whether it has run out of patience, and so measures rounding too.
+pub fn Sampler.has_given_up(self) -> Bool { @ignored >= @calibration.patience }
 
 // Returns none until there are enough samples.
 pub fn Sampler.range(self) -> TemperatureRange? {
@@ -72,6 +75,46 @@ pub spec fn Sampler.refusals_left(self) -> Int {
 pub fn Calibration.extend(self, edit range: TemperatureRange, delta: F64, cost: F64) {
   if delta >= 0.0 or is_rounding_noise(delta, cost) { return }
   range.cold = min(range.cold, temperature_for(-delta, @cold_acceptance))
+}
+
+// Temperatures that came from rounding only stand in until a run meets a real move, which is one
+// that isn't rounding. This is what it needs in order to outgrow them.
+pub type Stopgap {
+  // It's set as calibration ends, so it's none in a checkpoint from before it was recorded.
+  pub is_in_use: Bool? = none,
+  largest_real: Magnitude = 0.0,
+}
+
+pub Stopgap is Json, Bytes
+
+pub fn Stopgap.new() -> Stopgap { Stopgap {} }
+
+// Takes note of a move that was proposed from a state of this cost.
+pub fn Stopgap.observe(edit self, delta: F64, cost: F64) {
+  proved require delta.is_finite()
+
+  if delta.abs() > @largest_real and not is_rounding_noise(delta, cost) {
+    @largest_real = delta.abs()
+  }
+}
+
+// Raises a hot end that came from rounding to suit the largest real move, and returns whether it
+// did. The cold end stays, since the small moves that set it are still there.
+pub fn Stopgap.raise(
+  edit self,
+  calibration: Calibration,
+  edit range: TemperatureRange,
+  cost: F64,
+) -> Bool {
+  // An old checkpoint is judged by the size of move that its hot end was made for.
+  is_in_use = @is_in_use else is_rounding_noise(range.hot * calibration.hot_acceptance.ln(), cost)
+  @is_in_use = is_in_use
+
+  needed = temperature_for(@largest_real, calibration.hot_acceptance)
+  if not is_in_use or needed <= range.hot { return false }
+
+  range.hot = needed
+  true
 }
 
 // A move that changes nothing often has a delta such as 1e-16. To take that as the smallest size

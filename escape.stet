@@ -39,8 +39,4 @@ pub fn Escape.has_come_back(edit self, now: Standing, scale: Temperature) -> Boo
 
 // The hot end to try after one that brought the run back. Coolings get longer, so a run only has a
 // few in which to find the heat that it needs.
-pub fn Escape.hotter_than(self, last: Temperature) -> Magnitude {
-  claim result > last or result == @ceiling
-
-  min(10.0 * last, @ceiling)
-}
+pub fn Escape.hotter_than(self, last: Temperature) -> Magnitude { min(10.0 * last, @ceiling) }

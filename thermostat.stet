@@ -1,7 +1,7 @@
 // Decides the temperature of each step. It knows nothing of states or moves.
 import bytes { Bytes }
 import json { Json }
-import ./calibration { Calibration, Sampler }
+import ./calibration { Calibration, Sampler, Stopgap }
 import ./cooling { Cooling, Count, Schedule, TemperatureRange }
 import ./escape { Escape, Standing }
 
@@ -41,6 +41,7 @@ pub type Thermostat {
   stage: Stage,
   pub readonly reheats: Size = 0,
   escape: Escape = Escape.new(),
+  stopgap: Stopgap = Stopgap.new(),
 }
   // Only an escape is hotter than the range, and temperatures that were given are never changed.
   claim if @stage is :annealing(whole, cooling) {
@@ -56,7 +57,8 @@ pub type Thermostat {
 
 pub Thermostat is Json, Bytes
 
-// The range is what each reheat is measured from, and its hot end is the first cooling's.
+// The range is what each reheat is measured from. Its hot end is the first cooling's, unless that
+// was a stopgap.
 type Stage = sampling(Sampler) | annealing(TemperatureRange, Cooling)
 
 pub fn Thermostat.new(settings: Settings) -> Thermostat {
@@ -95,9 +97,12 @@ pub fn Thermostat.steps_counted(self) -> Int {
 
 // Takes note of a move that was proposed from a state of this cost.
 pub fn Thermostat.observe(edit self, delta: F64, cost: F64) {
+  proved require delta.is_finite()
+
   claim identical(@temperature(), (old self).temperature()) and @phase() == (old self).phase()
 
   @escape.observe(delta)
+  @stopgap.observe(delta, cost)
   match edit @stage {
     :sampling(sampler) => sampler.add(delta, cost)
     :annealing(range, cooling) => if cooling.is_done()
@@ -119,11 +124,11 @@ pub fn Thermostat.tick(edit self, steps_since_best: Int, standing: Standing) {
 
   claim if @reheats != old @reheats { @phase() == :cooling and @temperature() > 0.0 }
 
-  // A run that stalls just where it last did is reheated hotter, unless it's at the ceiling.
+  // A run that stalls just where it last did is reheated ten times hotter, or to the ceiling.
   claim if @reheats != old @reheats and @settings.escalates() {
     @escape.last_stall == standing
       and (old @escape.last_stall != standing
-        or @temperature() > (old self).hot_end()
+        or @temperature() >= 10.0 * (old self).hot_end()
         or @temperature() >= @escape.ceiling)
   }
 
@@ -136,12 +141,16 @@ pub fn Thermostat.tick(edit self, steps_since_best: Int, standing: Standing) {
 
   match edit @stage {
     :sampling(sampler) => if sampler.range() is some(range) {
+      @stopgap.is_in_use = sampler.has_given_up()
       @stage = first_cooling(@settings, range)
     }
     :annealing(range, cooling) => {
       cooling.tick()
       if @settings.reheating is some(rule) and rule.has_stalled(cooling, steps_since_best) {
-        var next = rule.range(range)
+        // A hot end that has just been raised is used in full, as the first one was.
+        is_raised = @settings.temperatures is :calibrated(calibration)
+          and @stopgap.raise(calibration, edit range, standing.cost)
+        var next = if is_raised { copy range } else { rule.range(range) }
         if @settings.escalates() and @escape.has_come_back(standing, scale: range.hot) {
           next.hot = max(next.hot, @escape.hotter_than(cooling.range.hot))
         }

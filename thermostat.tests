@@ -173,3 +173,31 @@ test "after measuring rounding, a run is hot enough for every real move by its n
 
   expect heater.reheats > 0
 }
+
+// The hot ends of the first cooling and three reheats, if these moves come first and the rest are
+// rounding. Three steps of rounding calibrate it, and it's then reheated at every other step.
+fn hot_ends(deltas: [F64]) -> List<F64> {
+  var heater = Thermostat.new(Settings {
+    temperatures: :calibrated(Calibration { samples: 1, patience: 2 }),
+    cooling_steps: 1,
+    reheating: Reheating { patience: 1, stretch: 1, escalates: false },
+  })
+
+  var ends = List<F64>(), step = 0
+  while ends.size < 4 {
+    heater.observe(deltas.get(step) else F64.epsilon(), cost: 1.0)
+    heater.tick(steps_since_best: 1, unmoved)
+    if heater.phase() == :cooling { ends.push(heater.temperature()) }
+    step += 1
+  }
+
+  ends
+}
+
+test "only a real move raises a hot end, and only one that came from rounding" {
+  (tiny, larger) = (F64.epsilon(), 16.0 * F64.epsilon())
+  (cool, hot) = (tiny / 2.0.ln(), 1.0 / 2.0.ln())
+  expect hot_ends([tiny, tiny, tiny, larger]) == [cool, cool / 2.0, cool / 2.0, cool / 2.0]
+  expect hot_ends([tiny, tiny, tiny, 1.0]) == [cool, hot, hot / 2.0, hot / 2.0]
+  expect hot_ends([tiny, 1.0, 1000.0]) == [hot, hot / 2.0, hot / 2.0, hot / 2.0]
+}

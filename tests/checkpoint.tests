@@ -3,7 +3,7 @@ import anneal { Calibration, Checkpoint, Progress, Run, Settings }
 import bytes
 import json
 import random
-import ../problems { Ring, brisk, shallow_dip, steady, two_valleys }
+import ../problems { Ring, Ripple, brisk, shallow_dip, steady, two_valleys }
 
 // Earlier releases wrote these, so don't write them again to make a test pass. saved/ doesn't
 // record a generic type, so nothing else would notice if a Checkpoint's own fields changed.
@@ -26,7 +26,7 @@ fn old_checkpoint(name: Str) -> Checkpoint<Int> {
 // A run's checkpoint, without what the first release didn't keep track of.
 fn as_first_saved(run: Run<Ring>) -> Text {
   var tree = json.decode<json.Tree>(json.encode(run.checkpoint()))
-  _ = tree.remove_at(["search", "thermostat", "escape"])
+  for field in ["escape", "stopgap"] { _ = tree.remove_at(["search", "thermostat", field]) }
   tree.json()
 }
 
@@ -41,8 +41,40 @@ test "a checkpoint from the first release is still the same run" {
 test "a run that an earlier release saved in its dip gets out" {
   var run = Run.resume(shallow_dip(), old_checkpoint("trapped"))
   expect run.progress() is Progress { steps: 20_000, reheats: 1, .. } and run.best_cost() == 2.0
+  while run.progress().reheats == 1 { run.advance(1) }
+  expect run.progress().temperature < 0.001  // It has no earlier stall to go by.
+
   run.advance(1_000_000)
   expect run.best_cost() == 0.0
+}
+
+test "a run that an earlier release calibrated on rounding outgrows that at its next reheat" {
+  var run = Run.resume(Ripple {}, old_checkpoint("rounding"))
+  expect run.progress().reheats == 1 and run.progress().temperature < 1e-16
+  while run.progress().reheats == 1 { run.advance(1) }
+  expect run.progress().temperature > 1e9
+
+  run.advance(10_000)
+  expect run.best_cost() == 0.0
+}
+
+test "a checkpoint keeps a real move that was met before the next reheat" {
+  calibration = Calibration { samples: 2, patience: 2 }
+  settings = Settings { ..brisk(), temperatures: :calibrated(calibration) }
+  problem = Ring { costs: [0.3, 0.1 + 0.2, 0.1 + 0.2, 1.0, 0.1 + 0.2, 0.1 + 0.2] }
+  var whole = Run.new(problem, 0, random.new(each(1..=5)), settings), hottest = 0.0
+  var paused = copy whole
+  for _ in 0..500 {
+    whole.advance(1)
+    paused.advance(1)
+    from_text = json.decode<Checkpoint<Int>>(json.encode(paused.checkpoint()))
+    from_data = bytes.try_decode<Checkpoint<Int>>(bytes.encode(from_text)) else panic("it's read")
+    paused = Run.resume(problem, from_data)
+    expect paused.progress() == whole.progress()
+    hottest = max(hottest, paused.progress().temperature)
+  }
+
+  expect hottest > 1.0
 }
 
 test "a run that had ended in the first release has still ended" {
