@@ -99,8 +99,8 @@ Calibration only sees the moves near the start, which may be far smaller than th
 
 - **How hot it gets.** The rule stops at 100 times the largest change in cost that the run has been offered, where 99% of such moves are accepted, or at the largest float. The run is reheated to that for as long as it keeps coming back. No reheat is cooler than the usual one.
 - **When it comes back down.** Every cooling still falls to the cold end. Once a stall is at another cost, better or worse, or the answer has really improved, the next reheat is the usual one.
-- **What it can't free.** It doesn't cross forbidden moves, or a hill that takes more than several hundred of the largest moves to climb. It doesn't notice a run that wanders among dips of different costs, or one whose running cost drifts by more than the hot end between stalls. And each tenfold rise takes a whole cooling, so a short run may end first. Give the temperatures for those, or for the last, a `stretch` of 1.
-- **What it costs.** A run at its optimum looks trapped too, and so does one whose gains are tiny beside its penalties. Part of each cooling then goes on heat that it doesn't need, and with a linear schedule that's most of it. The answer so far is never lost. `Reheating { escalates: false }` turns the rule off.
+- **What it can't free.** It never makes a forbidden move, and is unlikely to cross a hill that's hundreds of moves wide. It doesn't notice a run that wanders among dips of different costs, or one whose running cost drifts by more than the hot end between stalls. And each tenfold rise takes a whole cooling, so a short run may end first. Give the temperatures for those, or for the last, a `stretch` of 1.
+- **What it costs.** A run at its optimum looks trapped too, and so does one whose gains are tiny beside its penalties. Part of each cooling then goes on heat that it doesn't need, and with a linear schedule that's most of it. A hot run also climbs penalties that it used to avoid, so a huge one can make its running cost drift (see Limits). The answer so far is never lost. `Reheating { escalates: false }` turns the rule off.
 - **Where it applies.** Only to calibrated temperatures, since those that you give are never exceeded. A checkpoint from an earlier release resumes with the rule on, and its second reheat from then is the first that can be hotter.
 
 ## Limits
