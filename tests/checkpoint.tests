@@ -48,6 +48,13 @@ test "a run that an earlier release saved in its dip gets out" {
   expect run.best_cost() == 0.0
 }
 
+test "a checkpoint from the last release before refining is still the same run" {
+  resumed = Run.resume(shallow_dip(), old_checkpoint("escaping"))
+  var fresh = Run.new(shallow_dip(), 0, random.new(1))
+  fresh.advance(80_000)
+  expect json.encode(resumed.checkpoint()) == json.encode(fresh.checkpoint())
+}
+
 test "a run that an earlier release calibrated on rounding outgrows that at its next reheat" {
   var run = Run.resume(Ripple {}, old_checkpoint("rounding"))
   expect run.progress().reheats == 1 and run.progress().temperature < 1e-16

@@ -1,5 +1,7 @@
 // Runs whose calibrated temperatures are too low for the hills around them.
-import anneal { Checkpoint, Problem, Reheating, Run, Schedule, Settings, TemperatureRange }
+import anneal {
+  Checkpoint, Problem, Progress, Reheating, Run, Schedule, Settings, TemperatureRange,
+}
 import bytes
 import json
 import math { tau }
@@ -116,6 +118,18 @@ test "a run that doesn't escalate is step for step what it was before that rule"
 
   // The last release without the rule gave this digest, with its default settings.
   expect digest == 2292301103172257269 and run.best_cost() == 2.0
+}
+
+test "a run that's never told to refine is step for step what it was before it could be" {
+  var run = Run.new(shallow_dip(), 0, random.new(1), restless()), digest: u64 = 0
+  for _ in 0..100_000 {
+    run.advance(1)
+    digest = digest *% 31 +% u64(run.current()) +% run.progress().temperature.bits()
+  }
+
+  // The last release without refining gave these.
+  expect digest == 7118705012023606106
+  expect run.progress() is Progress { accepted: 21_297, reheats: 907, .. }
 }
 
 test "a run whose moves are as large as a float can be stays finite" {
