@@ -3,7 +3,8 @@ import bytes { Bytes }
 import json { Json }
 import ./calibration { Calibration, Sampler, Stopgap }
 import ./cooling { Cooling, Count, Schedule, TemperatureRange }
-import ./escape { Escape, Standing }
+import ./escape { Cost, Escape, Standing }
+import ./refinement { Refinement }
 
 pub data Settings {
   temperatures: Temperatures = :calibrated(Calibration {}),
@@ -42,8 +43,9 @@ pub type Thermostat {
   pub readonly reheats: Size = 0,
   escape: Escape = Escape.new(),
   stopgap: Stopgap = Stopgap.new(),
+  refinement: Refinement? = none,  // It's none unless the run is refining.
 }
-  // Only an escape is hotter than the range, and temperatures that were given are never changed.
+  // Only a run that escalates is hotter than the range, and given temperatures are never changed.
   claim if @stage is :annealing(whole, cooling) {
     cooling.range.hot <= whole.hot
       or (@settings.escalates() and cooling.range.hot <= @escape.ceiling)
@@ -87,6 +89,14 @@ pub fn Thermostat.phase(self) -> Phase {
   }
 }
 
+pub fn Thermostat.is_refining(self) -> Bool { @refinement is not none }
+
+// Starts over with a cooling that's held at the cold end, unless it has yet to be calibrated.
+pub fn Thermostat.refine(edit self, best_cost: Cost) {
+  @refinement = Refinement { best_before: best_cost }
+  if @stage is :annealing(range, _) { @stage = held_cooling(@settings, range) }
+}
+
 // It has taken at least this many steps, since each of the things that are added up here takes one.
 pub fn Thermostat.steps_counted(self) -> Int {
   match @stage {
@@ -125,7 +135,7 @@ pub fn Thermostat.tick(edit self, steps_since_best: Int, standing: Standing) {
   claim if @reheats != old @reheats { @phase() == :cooling and @temperature() > 0.0 }
 
   // A run that stalls just where it last did is reheated ten times hotter, or to the ceiling.
-  claim if @reheats != old @reheats and @settings.escalates() {
+  claim if @reheats != old @reheats and @settings.escalates() and not @is_refining() {
     @escape.last_stall == standing
       and (old @escape.last_stall != standing
         or @temperature() >= 10.0 * (old self).hot_end()
@@ -143,6 +153,7 @@ pub fn Thermostat.tick(edit self, steps_since_best: Int, standing: Standing) {
     :sampling(sampler) => if sampler.range() is some(range) {
       @stopgap.is_in_use = sampler.has_given_up()
       @stage = first_cooling(@settings, range)
+      if @is_refining() { @refine(standing.best_cost) }
     }
     :annealing(range, cooling) => {
       cooling.tick()
@@ -151,7 +162,12 @@ pub fn Thermostat.tick(edit self, steps_since_best: Int, standing: Standing) {
         is_raised = @settings.temperatures is :calibrated(calibration)
           and @stopgap.raise(calibration, edit range, standing.cost)
         var next = if is_raised { copy range } else { rule.range(range) }
-        if @settings.escalates() and @escape.has_come_back(standing, scale: range.hot) {
+        if edit @refinement is some(refinement) {
+          hottest = if @settings.escalates() { max(range.hot, @escape.ceiling) } else { range.hot }
+          wanted = refinement.heat_after(cooling.range.hot, standing)
+          if not is_raised { next.hot = wanted.clamp(range.cold, hottest) }
+          refinement.best_before = standing.best_cost
+        } else if @settings.escalates() and @escape.has_come_back(standing, scale: range.hot) {
           next.hot = max(next.hot, @escape.hotter_than(cooling.range.hot))
         }
 
@@ -186,6 +202,11 @@ fn Settings.escalates(self) -> Bool {
 
 fn first_cooling(settings: Settings, range: TemperatureRange) -> Stage {
   :annealing(range, Cooling.new(settings.schedule, range, settings.cooling_steps))
+}
+
+fn held_cooling(settings: Settings, range: TemperatureRange) -> Stage {
+  held = TemperatureRange { hot: range.cold, cold: range.cold }
+  :annealing(range, Cooling.new(settings.schedule, held, settings.cooling_steps))
 }
 
 // Only steps after the cooling count. A hot run finds no new bests even when all is well, so to

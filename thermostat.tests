@@ -201,3 +201,104 @@ test "only a real move raises a hot end, and only one that came from rounding" {
   expect hot_ends([tiny, tiny, tiny, 1.0]) == [cool, hot, hot / 2.0, hot / 2.0]
   expect hot_ends([tiny, 1.0, 1000.0]) == [hot, hot / 2.0, hot / 2.0, hot / 2.0]
 }
+
+test "refining holds the cold end for as long as a first cooling, wherever it begins" {
+  var heater = thermostat(Reheating { patience: 2 })
+  for step in 1..=each(0..12) { heater.tick(steps_since_best: step, unmoved) }
+  heater.refine(best_cost: 1.0)
+  expect temperatures(heater, 11) == [1.0, 1.0, 0.0, 0.0, 9.0, 7.0, 5.0, 3.0, 0.0, 0.0, 9.0]
+}
+
+test "with no reheating, refining has one cooling and then stays at 0" {
+  var heater = thermostat(none)
+  heater.refine(best_cost: 1.0)
+  expect temperatures(heater, 3000) == [1.0, 1.0][..] + List.filled(2998, 0.0)
+}
+
+// Is reheated at every other step.
+fn hasty(temperatures: Temperatures, escalates: Bool = true) -> Thermostat {
+  reheating = Reheating { patience: 1, stretch: 1, escalates }
+  Thermostat.new(Settings { temperatures, cooling_steps: 1, reheating })
+}
+
+// Takes a hasty thermostat to a stall at this cost and best cost, and returns its reheat.
+fn Thermostat.stall_at(edit self, cost: F64, best_cost: F64) -> F64 {
+  for _ in 0..2 { @tick(steps_since_best: 1, Standing { cost, best_cost }) }
+  @temperature()
+}
+
+// The reheats of a run that's refining an answer of 100, if it stalls at each of these in turn.
+fn refined(stalls: [(F64, F64)], hot: F64 = 1000.0, cold: F64 = 1.0) -> List<F64> {
+  var heater = hasty(:given(TemperatureRange { hot, cold }))
+  heater.observe(1e6, cost: 100.0)
+  heater.refine(best_cost: 100.0)
+  stalls.map(((cost, best_cost)) => heater.stall_at(cost, best_cost))
+}
+
+test "a refining run that stalls more than T above its answer cools off, even if it has gained" {
+  expect refined([(100.0, 100.0), (110.5, 100.0)]) == [10.0, 2.5]
+  expect refined([(100.0, 100.0), (60.5, 50.0)]) == [10.0, 2.5]
+  expect refined([(100.0, 100.0), (110.0, 100.0)]) == [10.0, 100.0]
+}
+
+test "a refining run that has gained more than T in its last cooling is a little hotter" {
+  expect refined([(100.0, 100.0), (each(89.5, 99.5), 89.5)]) == [10.0, 15.0]
+  expect refined([(100.0, 100.0), (90.0, 90.0)]) == [10.0, 100.0]
+  expect refined([(50.0, 50.0), (50.0, 50.0)]) == [1.5, 15.0]
+}
+
+test "a refining run stays within the range that was given, even if its numbers overflow" {
+  expect refined([(200.0, 100.0)]) == [1.0]
+  expect refined(List.filled(3, (100.0, 100.0)), hot: 50.0) == [10.0, 50.0, 50.0]
+
+  (most, least) = (F64.max_value(), 5e-324)
+  expect refined([(100.0, 100.0), (most, -most)], hot: most, cold: most / 8.0) == [most, most / 4.0]
+  expect refined([(200.0, 100.0)], cold: least) == [least]
+}
+
+test "a refining run passes a calibrated hot end only if it escalates, and stops at the ceiling" {
+  (escalates, hottest) = each((true, 300.0), (false, 3.0 / 2.0.ln()))
+  var heater = hasty(:calibrated(Calibration { samples: 1 }), escalates)
+  heater.refine(best_cost: 1.0)
+  expect heater.phase() == :calibrating
+
+  heater.observe(3.0, cost: 1.0)
+  heater.tick(steps_since_best: 1, unmoved)
+  cold = 3.0 / -Calibration {}.cold_acceptance.ln()
+  expect heater.temperature() == cold and heater.stall_at(1.0, 1.0) == 10.0 * cold
+  for _ in 0..2 { _ = heater.stall_at(1.0, 1.0) }
+  expect heater.stall_at(1.0, 1.0) == hottest
+}
+
+test "a refining run can reach a hot end that's above the ceiling" {
+  var heater = hasty(:calibrated(Calibration { samples: 1, hot_acceptance: 0.9999 }))
+  heater.observe(1.0, cost: 1.0)
+  heater.tick(steps_since_best: 1, unmoved)
+  hot = heater.temperature()
+  heater.refine(best_cost: 1.0)
+  for _ in 0..6 { _ = heater.stall_at(1.0, 1.0) }
+  expect heater.temperature() == hot and hot > heater.escape.ceiling
+}
+
+test "what a refining run gains as it calibrates isn't a gain of its first cooling" {
+  var heater = hasty(:calibrated(Calibration { samples: 1 }))
+  heater.refine(best_cost: 100.0)
+  heater.observe(-99.0, cost: 100.0)
+  heater.tick(steps_since_best: 1, unmoved)
+  cold = heater.temperature()
+  expect heater.stall_at(1.0, 1.0) == 10.0 * cold
+}
+
+test "a refining run starts at a hot end that's raised from rounding, and goes on from there" {
+  var heater = hasty(:calibrated(Calibration { samples: 1, patience: 2 }), each(true, false))
+  heater.refine(best_cost: 1.0)
+  while heater.phase() == :calibrating {
+    heater.observe(F64.epsilon(), cost: 1.0)
+    heater.tick(steps_since_best: 1, unmoved)
+  }
+
+  heater.observe(1.0, cost: 1.0)
+  hot = 1.0 / 2.0.ln()
+  expect heater.stall_at(-9.0, -9.0) == hot
+  expect heater.stall_at(-9.0, -9.0) == if heater.settings.escalates() { 10.0 * hot } else { hot }
+}
