@@ -72,6 +72,7 @@ pub data Progress {
   temperature: F64,   // The next step's.
   phase: Phase,
   reheats: Int,
+  is_refining: Bool = false,
 }
 
 // What ends a run: a number from the problem that can't be compared with other costs, or a count of
@@ -225,6 +226,16 @@ pub fn Run.resync(edit self) fails Fault {
   if @search.fault is some(fault) { fail fault }
 }
 
+// Goes back to the answer, and from then on refines it with only as much heat as helps, going back
+// to it at each reheat. To tell a run again changes nothing.
+pub fn Run.refine(edit self) fails Fault {
+  if @search.fault is some(fault) { fail fault }
+  if @search.thermostat.is_refining() { return }
+
+  @search.thermostat.refine(@search.best_cost)
+  @search.go_back()
+}
+
 // The answer so far.
 pub fn Run.best(self) -> read P.State { @search.best }
 
@@ -252,6 +263,7 @@ pub fn Run.progress(self) -> Progress {
     temperature: @search.thermostat.temperature(),
     phase: @search.thermostat.phase(),
     reheats: @search.thermostat.reheats,
+    is_refining: @search.thermostat.is_refining(),
   }
 }
 
@@ -276,7 +288,14 @@ fn step<P: Problem>(problem: P, edit search: Search<P.State>) {
   search.steps += 1
   try_move(problem, edit search)
   standing = Standing { cost: search.running_cost, best_cost: search.best_cost }
-  search.thermostat.tick(steps_since_best: search.steps - search.last_best_step, standing)
+  steps_since_best = search.steps - search.last_best_step
+  is_reheated = search.thermostat.tick(steps_since_best, standing)
+  if is_reheated and search.thermostat.is_refining() { search.go_back() }
+}
+
+fn Search.go_back<State: Owned + Copy>(edit self) {
+  @current = @best
+  @running_cost = @best_cost
 }
 
 fn try_move<P: Problem>(problem: P, edit search: Search<P.State>) {

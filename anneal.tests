@@ -189,6 +189,7 @@ test "nothing changes a run that has ended, even if drift was hiding a best" {
   }
 
   expect run.resync() fails :bad_delta
+  expect run.refine() fails :bad_delta
   expect run.advance(100) fails :bad_delta
   expect saved(run) == stopped
 }
@@ -506,4 +507,23 @@ test "a large state isn't copied by a move of any kind, a reheat or a look at th
   }
 
   expect run.progress().accepted > 100_000 and run.progress().reheats == 50_000
+}
+
+// As above, a copy at each step, or each time that it's told again, would run out of time.
+test "a refining run only copies a large state as it begins, and at a reheat" {
+  settings = Settings {
+    ..steady(2.0),
+    cooling_steps: 40_000,
+    reheating: Reheating { patience: 40_000, stretch: 1 },
+  }
+
+  problem = Laden { ring: Ring { costs: [0.0, 0.0, 1.0, 2.0, 1.0] } }
+  start = Traveler { place: 0, luggage: List.filled(100_000_000, u8(1)) }
+  var run = Run.new(problem, start, random.new(1), settings)
+  for _ in 0..200_000 {
+    run.refine()
+    run.advance(1)
+  }
+
+  expect run.progress().accepted > 100_000 and run.progress().reheats == 2
 }

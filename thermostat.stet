@@ -122,9 +122,11 @@ pub fn Thermostat.observe(edit self, delta: F64, cost: F64) {
   }
 }
 
-// Ends a step.
-pub fn Thermostat.tick(edit self, steps_since_best: Int, standing: Standing) {
+// Ends a step, and returns whether that reheated the run.
+pub fn Thermostat.tick(edit self, steps_since_best: Int, standing: Standing) -> Bool {
   proved require @phase() == :calibrating or @steps_counted() < Size.largest()
+
+  claim result == (@reheats != old @reheats)
 
   // A cooling is never cut short, and a run that's still finding new bests is left alone.
   claim if @reheats != old @reheats { (old self).phase() == :settling and steps_since_best > 0 }
@@ -173,9 +175,12 @@ pub fn Thermostat.tick(edit self, steps_since_best: Int, standing: Standing) {
 
         cooling = Cooling.new(@settings.schedule, next, rule.length(cooling.length))
         @reheats += 1
+        return true
       }
     }
   }
+
+  false
 }
 
 // Whether the step that's ending completes a stall.

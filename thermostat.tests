@@ -18,7 +18,7 @@ fn temperatures(take thermostat: Thermostat, steps: Int, bests: [Int] = []) -> L
   for step in 1..=steps {
     seen.push(thermostat.temperature())
     if bests.has(step) { last_best = step }
-    thermostat.tick(steps_since_best: step - last_best, unmoved)
+    _ = thermostat.tick(steps_since_best: step - last_best, unmoved)
   }
 
   seen
@@ -62,7 +62,7 @@ fn range_after(temperatures: Temperatures, delta: F64, at: Int) -> TemperatureRa
   var heater = Thermostat.new(Settings { temperatures, cooling_steps: 2, reheating }), step = 1
   while heater.reheats == 0 {
     heater.observe(if step == at { delta } else { 1000.0 }, cost: 1.0)
-    heater.tick(steps_since_best: step, unmoved)
+    _ = heater.tick(steps_since_best: step, unmoved)
     step += 1
   }
 
@@ -95,13 +95,13 @@ fn reheats_after(stalls: [(F64, F64)], largest_move: F64 = 1e6) -> List<F64> {
   })
 
   heater.observe(1.0, cost: 100.0)
-  heater.tick(steps_since_best: 1, unmoved)
+  _ = heater.tick(steps_since_best: 1, unmoved)
   first = heater.temperature()
   var multiples = List<F64>()
   for (cost, best_cost) in stalls {
     heater.observe(largest_move, cost)
     for _ in 0..2 {
-      heater.tick(steps_since_best: 1, Standing { cost, best_cost })
+      _ = heater.tick(steps_since_best: 1, Standing { cost, best_cost })
     }
 
     multiples.push((heater.temperature() / first * 10.0).round() / 10.0)
@@ -164,7 +164,7 @@ test "after measuring rounding, a run is hot enough for every real move by its n
     if offer != :rounding { needed = max(needed, offer.delta().abs() / 2.0.ln()) }
     reheats = heater.reheats
     heater.observe(offer.delta(), cost: 1.0)
-    heater.tick(steps_since_best: 2, unmoved)
+    _ = heater.tick(steps_since_best: 2, unmoved)
     hottest = max(hottest, heater.temperature())
     if heater.reheats > reheats {
       expect hottest >= needed and heater.temperature() >= needed * heat
@@ -186,7 +186,7 @@ fn hot_ends(deltas: [F64]) -> List<F64> {
   var ends = List<F64>(), step = 0
   while ends.size < 4 {
     heater.observe(deltas.get(step) else F64.epsilon(), cost: 1.0)
-    heater.tick(steps_since_best: 1, unmoved)
+    _ = heater.tick(steps_since_best: 1, unmoved)
     if heater.phase() == :cooling { ends.push(heater.temperature()) }
     step += 1
   }
@@ -204,7 +204,7 @@ test "only a real move raises a hot end, and only one that came from rounding" {
 
 test "refining holds the cold end for as long as a first cooling, wherever it begins" {
   var heater = thermostat(Reheating { patience: 2 })
-  for step in 1..=each(0..12) { heater.tick(steps_since_best: step, unmoved) }
+  for step in 1..=each(0..12) { _ = heater.tick(steps_since_best: step, unmoved) }
   heater.refine(best_cost: 1.0)
   expect temperatures(heater, 11) == [1.0, 1.0, 0.0, 0.0, 9.0, 7.0, 5.0, 3.0, 0.0, 0.0, 9.0]
 }
@@ -223,7 +223,7 @@ fn hasty(temperatures: Temperatures, escalates: Bool = true) -> Thermostat {
 
 // Takes a hasty thermostat to a stall at this cost and best cost, and returns its reheat.
 fn Thermostat.stall_at(edit self, cost: F64, best_cost: F64) -> F64 {
-  for _ in 0..2 { @tick(steps_since_best: 1, Standing { cost, best_cost }) }
+  for _ in 0..2 { _ = @tick(steps_since_best: 1, Standing { cost, best_cost }) }
   @temperature()
 }
 
@@ -263,7 +263,7 @@ test "a refining run passes a calibrated hot end only if it escalates, and stops
   expect heater.phase() == :calibrating
 
   heater.observe(3.0, cost: 1.0)
-  heater.tick(steps_since_best: 1, unmoved)
+  _ = heater.tick(steps_since_best: 1, unmoved)
   cold = 3.0 / -Calibration {}.cold_acceptance.ln()
   expect heater.temperature() == cold and heater.stall_at(1.0, 1.0) == 10.0 * cold
   for _ in 0..2 { _ = heater.stall_at(1.0, 1.0) }
@@ -273,7 +273,7 @@ test "a refining run passes a calibrated hot end only if it escalates, and stops
 test "a refining run can reach a hot end that's above the ceiling" {
   var heater = hasty(:calibrated(Calibration { samples: 1, hot_acceptance: 0.9999 }))
   heater.observe(1.0, cost: 1.0)
-  heater.tick(steps_since_best: 1, unmoved)
+  _ = heater.tick(steps_since_best: 1, unmoved)
   hot = heater.temperature()
   heater.refine(best_cost: 1.0)
   for _ in 0..6 { _ = heater.stall_at(1.0, 1.0) }
@@ -284,7 +284,7 @@ test "what a refining run gains as it calibrates isn't a gain of its first cooli
   var heater = hasty(:calibrated(Calibration { samples: 1 }))
   heater.refine(best_cost: 100.0)
   heater.observe(-99.0, cost: 100.0)
-  heater.tick(steps_since_best: 1, unmoved)
+  _ = heater.tick(steps_since_best: 1, unmoved)
   cold = heater.temperature()
   expect heater.stall_at(1.0, 1.0) == 10.0 * cold
 }
@@ -294,7 +294,7 @@ test "a refining run starts at a hot end that's raised from rounding, and goes o
   heater.refine(best_cost: 1.0)
   while heater.phase() == :calibrating {
     heater.observe(F64.epsilon(), cost: 1.0)
-    heater.tick(steps_since_best: 1, unmoved)
+    _ = heater.tick(steps_since_best: 1, unmoved)
   }
 
   heater.observe(1.0, cost: 1.0)

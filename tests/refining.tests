@@ -1,0 +1,160 @@
+// Runs that are told to refine their answer.
+import anneal { Problem, Progress, Reheating, Run, Settings, TemperatureRange }
+import json
+import random { Rng }
+import ../problems { Meter, Metered, Ring, brisk, shallow_dip }
+
+// Three places in a row. The only move goes to the next one, and the third has none.
+data Row { first_cost: F64 = 200.0, last_delta: F64 = 30.0 }
+
+Row is Problem {
+  State = Int
+  Move = Int
+
+  fn cost(self, place: Int) -> F64 {
+    Meter.full_cost()
+    [@first_cost, 100.0, 130.0][place]
+  }
+
+  fn propose(self, place: Int, edit _rng: Rng) -> Int? {
+    if place < 2 { place + 1 } else { none }
+  }
+
+  fn delta(self, _place: Int, next: Int) -> F64 {
+    if next == 1 { 100.0 - @first_cost } else { @last_delta }
+  }
+
+  fn apply(self, edit place: Int, take next: Int) { place = next }
+}
+
+// A run along the row, for each of 20 seeds.
+fn along(row: Row) -> Run<Row> {
+  settings = Settings {
+    temperatures: :given(TemperatureRange { hot: 1000.0, cold: 1.0 }),
+    cooling_steps: 1000,
+    reheating: Reheating { patience: 10, stretch: 1 },
+  }
+
+  Run.new(row, 0, random.new(each(1..=20)), settings)
+}
+
+// Advances to a step that has to be the next reheat, and returns where the run was before it.
+fn reheat_by(edit run: Run<Row>, step: Int, to: F64) -> Int {
+  was = run.progress()
+  run.advance(step - 1 - was.steps)
+  expect run.progress().reheats == was.reheats
+
+  before = copy run.current()
+  run.advance(1)
+  expect run.progress().reheats == was.reheats + 1 and run.progress().temperature == to
+  expect run.current() == 1 and run.progress().running_cost == 100.0
+  before
+}
+
+test "a refining run is reheated a little if it gained, more if not, and less if it melted" {
+  var run = along(Row {})
+  run.refine()
+  expect run.progress().temperature == 1.0
+  expect reheat_by(edit run, step: 1010, to: 1.5) == 1
+  expect reheat_by(edit run, step: 2020, to: 15.0) == 1
+  expect reheat_by(edit run, step: 3030, to: 3.75) == 2
+  expect run.progress() is Progress { accepted: 2, last_best_step: 1, is_refining: true, .. }
+  expect Meter.full_cost.calls.size == 2
+}
+
+test "a refining run goes back to its answer, even if its deltas say that it's as good" {
+  var run = along(Row { last_delta: 0.0 })
+  run.refine()
+  for (step, to) in [(1010, 1.5), (2020, 15.0), (3030, 150.0), (4040, 1000.0), (5050, 1000.0)] {
+    expect reheat_by(edit run, step, to) == 2
+  }
+
+  expect Meter.full_cost.calls.size == 2
+}
+
+test "a run that's told at a pause goes back at once, and to tell it again changes nothing" {
+  var run = along(Row {})
+  run.advance(500)
+  was = run.progress()
+  expect run.current() == 2 and not was.is_refining
+
+  run.refine()
+  expect run.current() == 1
+  expect was is Progress { steps: 500, reheats: 0, phase: :cooling, .. } and was.start_cost == 200.0
+  expect run.progress()
+    == Progress { ..was, running_cost: 100.0, temperature: 1.0, is_refining: true }
+
+  run.advance(100)
+  saved = json.encode(run.checkpoint())
+  run.refine()
+  expect json.encode(run.checkpoint()) == saved
+  _ = reheat_by(edit run, step: 1510, to: 10.0)
+}
+
+test "to tell a run again doesn't send it back to its answer" {
+  var run = along(Row { last_delta: 0.0 })
+  run.refine()
+  run.advance(2)
+  run.refine()
+  expect run.current() == 2 and run.best() == 1
+}
+
+test "a gain of exactly the temperature is getting nowhere" {
+  var run = along(Row { first_cost: 101.0 })
+  run.refine()
+  _ = reheat_by(edit run, step: 1010, to: 10.0)
+}
+
+test "a best that a resync finds is a gain of the latest cooling" {
+  settings = Settings {
+    temperatures: :given(TemperatureRange { hot: 1000.0, cold: 1.0 }),
+    cooling_steps: 1,
+    reheating: Reheating { patience: 1 },
+  }
+
+  var run = Run.new(Ring { costs: [9.0, 0.0], bias: 9.0 }, 0, random.new(1), settings)
+  run.refine()
+  run.advance(1)
+  run.resync()
+  run.advance(1)
+  expect run.best() == 1 and run.progress().reheats == 1 and run.progress().temperature == 1.5
+}
+
+test "a refining run gets out of a shallow dip" {
+  var run = Run.new(shallow_dip(), 0, random.new(each(1..=20)))
+  run.refine()
+
+  // No answer is lower than 0, so the rest of the million steps couldn't change it.
+  while run.best_cost() > 0.0 and run.progress().steps < 1_000_000 { run.advance(10_000) }
+  expect run.best_cost() == 0.0
+}
+
+test "a refining run that doesn't escalate is never hotter than its hot end" {
+  set_time_limit(120s)
+  settings = Settings { reheating: Reheating { escalates: false } }
+  var run = Run.new(shallow_dip(), 0, random.new(each(1..=20)), settings), hottest = 0.0
+  run.refine()
+  for _ in 0..1_000_000 {
+    run.advance(1)
+    hottest = max(hottest, run.progress().temperature)
+  }
+
+  expect hottest.to_fixed(6) == "0.001443" and run.best_cost() == 2.0
+}
+
+test "going back calls none of the problem's functions" {
+  var run = Run.new(Metered { ring: shallow_dip() }, 3, random.new(1), brisk())
+  run.advance(10)
+  run.refine()
+  run.advance(4990)
+  expect run.progress().reheats > 5 and Meter.full_cost.calls.size == 1
+  expect Meter.propose.calls.size == 5000 and Meter.delta.calls.size == 5000
+  expect Meter.apply.calls.size == run.progress().accepted
+}
+
+test "a refining run that has ended fails when it's told again" {
+  var run = Run.new(Ring { costs: [2.0, 0.0 / 0.0] }, 0, random.new(1))
+  run.refine()
+  expect run.advance(1) fails :bad_delta
+  expect run.refine() fails :bad_delta
+}
