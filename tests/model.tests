@@ -63,14 +63,17 @@ data Plain {
   late_gains: List<F64> = [],     // The improvements that were made after a cooling had ended.
   offers: List<F64> = [],         // The size of every move that was proposed.
   stalls: List<(F64, F64)> = [],  // The cost and the best cost at each reheat.
-  reheated_to: F64 = 0.0,
+  began_at: F64 = given.hot,      // The last cooling's first temperature.
   reheats: Int = 0,
   cycle: List<Bool> = [],  // For each step since the last cooling began, whether it found a best.
+  is_refining: Bool = false,
+  stretches: Int = 0,      // The reheats since it started, or since it was told to refine.
+  best_at_cycle: Int = 0,  // The answer as the last cooling began.
 }
 
 fn Plain.is_calibrating(self) -> Bool { not @choices.is_given and @sizes.size < @choices.samples }
 
-fn Plain.length(self) -> Int { @choices.first_length * @choices.stretch.pow(@reheats) }
+fn Plain.length(self) -> Int { @choices.first_length * @choices.stretch.pow(@stretches) }
 
 // The first temperature, and the cold end as it is now.
 fn Plain.ends(self) -> (F64, F64) {
@@ -84,8 +87,7 @@ fn Plain.ends(self) -> (F64, F64) {
 fn Plain.temperature(self) -> F64 {
   if @phase() != :cooling { return 0.0 }
 
-  (first, cold) = @ends()
-  hot = if @reheats == 0 { first } else { @reheated_to }
+  (hot, cold) = (@began_at, @ends().1)
   done = F64(@cycle.size) / F64(@length())
   match @choices.schedule {
     :geometric => hot * (cold / hot).pow(done)
@@ -99,15 +101,48 @@ fn Plain.is_trapped(self) -> Bool {
   cost_before - first <= cost <= cost_before + first and best >= best_before - 0.001 * first
 }
 
-fn Plain.reheat(edit self) {
-  @stalls.push((@ring.costs[@place], @ring.costs[@best]))
+fn Plain.may_pass_hot_end(self) -> Bool { @choices.escalates and not @choices.is_given }
+fn Plain.ceiling(self) -> F64 { (@offers.max() else 0.0) * 100.0 }
+
+fn Plain.ordinary_heat(self) -> F64 {
   (first, cold) = @ends()
   usual = max(first * @choices.heat(), cold)
-  hotter = min(@reheated_to * 10.0, (@offers.max() else 0.0) * 100.0)
-  is_hotter = @choices.escalates and not @choices.is_given and @is_trapped() and hotter > usual
-  @reheated_to = if is_hotter { hotter } else { usual }
-  @reheats += 1
+  hotter = min(@began_at * 10.0, @ceiling())
+  if @may_pass_hot_end() and @is_trapped() and hotter > usual { hotter } else { usual }
+}
+
+fn Plain.refining_heat(self) -> F64 {
+  (first, cold) = @ends()
+  answer = @ring.costs[@best]
+  var heat = @began_at * 10.0
+  if answer + @began_at < @ring.costs[@best_at_cycle] { heat = @began_at * 1.5 }
+  if answer + @began_at < @ring.costs[@place] { heat = @began_at * 0.25 }
+  if heat < cold { return cold }
+  if heat <= first { return heat }
+  if @may_pass_hot_end() and @ceiling() > first { min(heat, @ceiling()) } else { first }
+}
+
+fn Plain.begin_cooling(edit self, temperature: F64) {
+  @began_at = temperature
+  @best_at_cycle = @best
   @cycle.clear()
+}
+
+fn Plain.reheat(edit self) {
+  @stalls.push((@ring.costs[@place], @ring.costs[@best]))
+  @begin_cooling(if @is_refining { @refining_heat() } else { @ordinary_heat() })
+  @reheats += 1
+  @stretches += 1
+  if @is_refining { @place = @best }
+}
+
+fn Plain.refine(edit self) {
+  if @is_refining { return }
+
+  @is_refining = true
+  @place = @best
+  @stretches = 0
+  if not @is_calibrating() { @begin_cooling(@ends().1) }
 }
 
 fn Plain.phase(self) -> Phase {
@@ -138,7 +173,13 @@ fn Plain.step(edit self, number: Int) {
     @last_best_step = number
   }
 
-  if is_calibrating { return }
+  if is_calibrating {
+    if not @is_calibrating() {
+      @begin_cooling(if @is_refining { @ends().1 } else { @ends().0 })
+    }
+
+    return
+  }
 
   @cycle.push(is_best)
   patience = @choices.patience
@@ -148,11 +189,17 @@ fn Plain.step(edit self, number: Int) {
 
 type Costs = List<i8> where it.size > 0
 
-test "a run agrees with a plain annealer at every step" (costs: Costs, choices: Choices, seed: u8) {
+// Both are told to refine at each of the pauses that are listed, by the steps before them.
+fn compare(costs: Costs, choices: Choices, seed: u8, told_at: [Int]) {
   ring = Ring { costs: costs.map(cost => F64(cost)) }
   var run = Run.new(ring, 0, random.new(seed), choices.settings())
   var plain = Plain { ring, choices, rng: random.new(seed) }
   for step in 1..=200 {
+    if told_at.has(step - 1) {
+      run.refine()
+      plain.refine()
+    }
+
     run.advance(1)
     plain.step(step)
     progress = run.progress()
@@ -168,6 +215,23 @@ test "a run agrees with a plain annealer at every step" (costs: Costs, choices: 
       temperature: progress.temperature,
       phase: plain.phase(),
       reheats: plain.reheats,
+      is_refining: plain.is_refining,
     }
   }
+}
+
+test "a run agrees with a plain annealer at every step" (costs: Costs, choices: Choices, seed: u8) {
+  compare(costs, choices, seed, told_at: [])
+}
+
+type Pause = Int where 0 <= it < 200
+
+test "a run that's told to refine agrees with a plain annealer at every step" (
+  costs: Costs,
+  choices: Choices,
+  seed: u8,
+  first: Pause,
+  second: Pause,
+) {
+  compare(costs, choices, seed, told_at: [first, second])
 }
