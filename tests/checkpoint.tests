@@ -55,6 +55,25 @@ test "a checkpoint from the last release before refining is still the same run" 
   expect json.encode(resumed.checkpoint()) == json.encode(fresh.checkpoint())
 }
 
+test "a checkpoint from an earlier release isn't refining, and can be told to" {
+  (name, problem) = each(
+    ("calibrating", two_valleys()),
+    ("cooling", two_valleys()),
+    ("settling", two_valleys()),
+    ("reheated", two_valleys()),
+    ("trapped", shallow_dip()),
+    ("escaping", shallow_dip()),
+  )
+
+  var run = Run.resume(problem, old_checkpoint(name))
+  expect not run.progress().is_refining
+  run.refine()
+  expect run.progress().is_refining and run.current() == run.best()
+
+  while run.best_cost() > 0.0 and run.progress().steps < 1_000_000 { run.advance(10_000) }
+  expect run.best_cost() == 0.0
+}
+
 test "a run that an earlier release calibrated on rounding outgrows that at its next reheat" {
   var run = Run.resume(Ripple {}, old_checkpoint("rounding"))
   expect run.progress().reheats == 1 and run.progress().temperature < 1e-16
@@ -63,6 +82,14 @@ test "a run that an earlier release calibrated on rounding outgrows that at its 
 
   run.advance(10_000)
   expect run.best_cost() == 0.0
+}
+
+// At its cold end it stays at the first place, where the only real move is from 0.3 up to 1.
+test "an earlier release's run that's told to refine outgrows rounding too" {
+  var run = Run.resume(Ripple {}, old_checkpoint("rounding"))
+  run.refine()
+  while run.progress().reheats == 1 { run.advance(1) }
+  expect run.progress().temperature == (1.0 - 0.3) / 2.0.ln()
 }
 
 test "a checkpoint keeps a real move that was met before the next reheat" {
@@ -195,6 +222,14 @@ test "a checkpoint can only be hotter than that if it's escaping, and under its 
     is not none
 }
 
+test "a refining checkpoint isn't read if its earlier best cost isn't finite" {
+  var run = Run.new(two_valleys(), 0, random.new(1))
+  run.refine()
+  (cost, is_read) = each(("3", true), (`"NaN"`, false), (`"Infinity"`, false))
+  changed = json.encode(run.checkpoint()).replace(`"best_before":2`, "\"best_before\":{cost}")
+  expect (json.try_decode<Checkpoint<Int>>(changed) is not none) == is_read
+}
+
 test "bytes are tested as JSON is" {
   // These are the checkpoint's temperature and its factor.
   good: F64 = each(1.093241979429725, 0.829682560156906)
@@ -213,6 +248,7 @@ test "a checkpoint reads back, whatever its settings and costs" (
 ) {
   problem = Ring { costs }
   var run = Run.new(problem, 0, random.new(seed), settings)
+  if each(false, true) { run.refine() }
   for _ in 0..20 {
     run.advance(1) catch _ {}
     (text, data) = (json.encode(run.checkpoint()), bytes.encode(run.checkpoint()))

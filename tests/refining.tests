@@ -1,8 +1,11 @@
 // Runs that are told to refine their answer.
-import anneal { Problem, Progress, Reheating, Run, Settings, TemperatureRange }
+import anneal {
+  Checkpoint, Problem, Progress, Reheating, Run, Schedule, Settings, TemperatureRange,
+}
+import bytes
 import json
 import random { Rng }
-import ../problems { Meter, Metered, Ring, brisk, shallow_dip }
+import ../problems { Meter, Metered, Ring, brisk, shallow_dip, steady }
 
 // Three places in a row. The only move goes to the next one, and the third has none.
 data Row { first_cost: F64 = 200.0, last_delta: F64 = 30.0 }
@@ -157,4 +160,74 @@ test "a refining run that has ended fails when it's told again" {
   run.refine()
   expect run.advance(1) fails :bad_delta
   expect run.refine() fails :bad_delta
+}
+
+test "a reheat goes back even if its step ends the run" {
+  settings = Settings { ..steady(1.0), cooling_steps: 1, reheating: Reheating { patience: 1 } }
+  var run = Run.new(Ring { costs: [0.0, 0.0, 0.0 / 0.0] }, 0, random.new(1), settings)
+  run.refine()
+  run.advance(1)
+  expect run.current() == 1
+  expect run.advance(1) fails :bad_delta
+  expect run.progress().reheats == 1 and run.current() == 0
+}
+
+// The run after it's saved and loaded, as JSON or as bytes.
+fn reloaded(run: Run<Ring>, is_json: Bool) -> Run<Ring> {
+  loaded = if is_json {
+    json.try_decode<Checkpoint<Int>>(json.encode(run.checkpoint()))
+  } else {
+    bytes.try_decode<Checkpoint<Int>>(bytes.encode(run.checkpoint()))
+  }
+
+  Run.resume(run.problem(), loaded else panic("a checkpoint reads back"))
+}
+
+test "a run that's told while it's calibrating carries on the same through checkpoints" {
+  set_time_limit(120s)
+  settings = Settings { cooling_steps: 100, reheating: Reheating { patience: 10, stretch: 1 } }
+  var whole = Run.new(shallow_dip(), 0, random.new(each(1..=3)), settings)
+  whole.advance(5)
+  whole.refine()
+  expect whole.progress() is Progress { phase: :calibrating, is_refining: true, .. }
+
+  var paused = copy whole
+  whole.advance(100_000 - 5)
+  for step in 6..=100_000 {
+    paused.advance(1)
+    if step % 37 == 0 { paused = reloaded(paused, is_json: step % 2 == 1) }
+  }
+
+  expect json.encode(paused.checkpoint()) == json.encode(whole.checkpoint())
+  expect whole.best_cost() == 0.0 and paused.progress().is_refining
+}
+
+type Costs = List<i8> where it.size > 0
+type Pause = Int where 0 <= it <= 40
+
+test "wrong deltas and checkpoints never keep a refining run from its answer" (
+  costs: Costs,
+  bias: i8,
+  told_at: Pause,
+  seed: u8,
+) {
+  problem = Ring { costs: costs.map(cost => F64(cost) / 10.0), bias: F64(bias) / 10.0 }
+  settings = Settings { ..brisk(), cooling_steps: 3, schedule: each(Schedule.all) }
+  var whole = Run.new(problem, 0, random.new(seed), settings)
+  whole.advance(told_at)
+  whole.refine()
+  var paused = copy whole
+  whole.advance(60)
+  for step in 0..60 {
+    reheats = paused.progress().reheats
+    paused = reloaded(paused, is_json: step % 2 == 0)
+    paused.advance(1)
+    if paused.progress().reheats > reheats {
+      expect paused.current() == paused.best()
+      expect paused.progress().running_cost == problem.costs[paused.best()]
+    }
+  }
+
+  expect json.encode(paused.checkpoint()) == json.encode(whole.checkpoint())
+  expect whole.best_cost() <= problem.costs[0]
 }
