@@ -57,6 +57,11 @@ pub type Run<P: Problem> { problem: P, search: Search<P.State> }
 
   claim every pub method { identical(@settings(), (old self).settings()) }
 
+  claim every pub method {
+    if (old self).is_refining() { @is_refining() }
+  }
+  claim every pub method except [refine] { @is_refining() == (old self).is_refining() }
+
   // A fault ends a run for good.
   claim every pub method {
     if (old self).has_ended() { identical(self, old self) }
@@ -136,7 +141,10 @@ pub fn Run.new(
     result.is_sound() and result.start_cost() == (old problem).cost(old start)
   }
 
-  claim if succeeds { identical(result.settings(), settings) }
+  claim if succeeds {
+    identical(result.settings(), settings) and not result.is_refining()
+  }
+
   claim if succeeds {
     identical(result.best(), old start)
       and identical(result.current(), old start)
@@ -186,6 +194,8 @@ pub fn Run.advance(edit self, steps: Size) fails Fault {
   for done in 0..steps {
     invariant identical(self, (old self).advanced(done))
     invariant @search.keeps_or_beats((old self).search)
+    invariant @search.steps == (old self).search.steps + done
+    invariant @is_refining() == (old self).is_refining()
 
     if @search.fault is not none {
       proof pieces_add_up(old self, done, steps - done)
@@ -193,10 +203,16 @@ pub fn Run.advance(edit self, steps: Size) fails Fault {
       break
     }
 
-    step(@problem, edit @search)
+    @take_step()
   }
 
   if @search.fault is some(fault) { fail fault }
+}
+
+// What `advance` repeats. Most of proved.stet's claims about a step are made of this, since a proof
+// that has to go through that loop takes minutes.
+internal fn Run.take_step(edit self) {
+  if @search.fault is none { step(@problem, edit @search) }
 }
 
 // Replaces the running cost with the full cost of the current state, which may make that a new
@@ -229,6 +245,26 @@ pub fn Run.resync(edit self) fails Fault {
 // Goes back to the answer, and from then on refines it with only as much heat as helps, going back
 // to it at each reheat. To tell a run again changes nothing.
 pub fn Run.refine(edit self) fails Fault {
+  spec was = old @search
+
+  claim fails == (old self).has_ended()
+  claim if succeeds { @is_refining() }
+  claim if fails or (old self).is_refining() { identical(self, old self) }
+
+  // It goes back to its answer, and nothing else changes outside the thermostat.
+  claim if succeeds and not (old self).is_refining() {
+    identical(@search, Search {
+      ..was,
+      current: was.best,
+      running_cost: was.best_cost,
+      thermostat: @search.thermostat,
+    })
+  }
+
+  claim if succeeds and not (old self).is_refining() {
+    @search.thermostat.starts_cold_from(was.thermostat)
+  }
+
   if @search.fault is some(fault) { fail fault }
   if @search.thermostat.is_refining() { return }
 
@@ -250,6 +286,7 @@ pub fn Run.problem(self) -> read P { @problem }
 pub fn Run.progress(self) -> Progress {
   claim result.start_cost == @start_cost() and result.best_cost == @best_cost()
   claim 0.0 <= result.temperature <= F64.max_value()
+  claim result.is_refining == @is_refining()
   claim result.temperature == 0.0 or result.phase == :cooling
   claim if @settings().temperatures is :given(given) { result.temperature <= given.hot }
 
@@ -282,6 +319,11 @@ fn step<P: Problem>(problem: P, edit search: Search<P.State>) {
   // Every step counts toward the end of a cooling, whatever becomes of its move.
   claim if was.thermostat.phase() == :cooling {
     search.thermostat.steps_counted() == was.thermostat.steps_counted() + 1
+  }
+
+  // Every reheat of a refining run starts from its answer.
+  claim if search.thermostat.reheats > was.thermostat.reheats and was.thermostat.is_refining() {
+    identical(search.current, search.best) and search.running_cost == search.best_cost
   }
 
   if search.steps == Size.largest() - 1 { search.fault = :out_of_steps }  // This one is the last.
@@ -356,6 +398,8 @@ pub spec fn Run.settings(self) -> Settings { @search.thermostat.settings }
 
 pub spec fn Run.has_ended(self) -> Bool { @search.fault is not none }
 
+pub spec fn Run.is_refining(self) -> Bool { @search.thermostat.is_refining() }
+
 pub spec fn Run.refusals_left(self) -> Int { @search.thermostat.refusals_left() }
 
 // The answer costs what the run says it does, and that's no more than the start did.
@@ -378,7 +422,7 @@ pub spec fn Run.advanced(self, steps: Int) -> Run<P> {
 
 fn stepped<P: Problem>(run: Run<P>) -> Run<P> {
   var next = copy run
-  if next.search.fault is none { step(next.problem, edit next.search) }
+  next.take_step()
   next
 }
 

@@ -2,7 +2,7 @@
 // this gives it a problem whose four functions the prover knows nothing about, except that each
 // gives the same result for the same arguments. A state or a move is an Int that stands for any.
 import random { Rng }
-import ./anneal { Problem, Run, Settings, pieces_add_up }
+import ./anneal { Problem, Progress, Run, Settings, pieces_add_up }
 import ./calibration
 import ./cooling
 
@@ -31,7 +31,7 @@ pub Unknown is Problem {
   fn apply(self, edit state: Int, take move: Int) { state = User.apply(state, move) }
 }
 
-pub type Action = advance(Size) | resync | checkpoint_and_resume
+pub type Action = advance(Size) | resync | refine | checkpoint_and_resume
 
 // Whatever is done with a run, and even if it ends in a fault, its answer is no worse than its
 // start.
@@ -46,6 +46,7 @@ pub fn answer(start: Int, rng: Rng, settings: Settings, actions: [Action]) -> In
     match action {
       :advance(steps) => run.advance(steps) catch _ {}
       :resync => run.resync() catch _ {}
+      :refine => run.refine() catch _ {}
       :checkpoint_and_resume => run = Run.resume(Unknown {}, run.checkpoint())
     }
   }
@@ -112,7 +113,41 @@ pub fn one_step(edit run: Run<Unknown>) {
   run.advance(1) catch _ {}
 }
 
-// A step makes the move that was proposed or stays put, and keeps a better state if it reaches one.
+// `advance` leaves a run just as `take_step` does, so the claims below about that are about both.
+pub fn step_both_ways(run: Run<Unknown>) -> (Run<Unknown>, Run<Unknown>) {
+  claim identical(result.0, result.1)
+
+  var advanced = copy run, stepped = copy run
+  advanced.advance(1) catch _ {}
+  stepped.take_step()
+  (advanced, stepped)
+}
+
+// Whether a step ended in a refining run's reheat, which sends it back to its answer.
+spec fn has_gone_back(run: Run<Unknown>, was: Progress) -> Bool {
+  was.is_refining and run.progress().reheats != was.reheats
+}
+
+// To be told to refine calls none of the problem's functions.
+pub fn refine_for_free(edit run: Run<Unknown>) {
+  claim User.cost never called and User.propose never called
+  claim User.delta never called and User.apply never called
+  claim never panics except [cooling.Cooling.new]
+
+  run.refine() catch _ {}
+}
+
+// Every reheat of a refining run starts from its answer, at that answer's full cost.
+pub fn step_back(edit run: Run<Unknown>) {
+  claim if has_gone_back(run, (old run).progress()) {
+    run.current() == run.best() and run.progress().running_cost == run.best_cost()
+  }
+
+  run.take_step()
+}
+
+// A step makes the move that was proposed or stays put, unless it then goes back to its answer, and
+// keeps a better state if it reaches one.
 pub fn take_a_move(edit run: Run<Unknown>) {
   spec was = (old run).progress()
   spec from = (old run).current()
@@ -122,12 +157,12 @@ pub fn take_a_move(edit run: Run<Unknown>) {
     state == from and last User.propose returned (some(proposed), _) and move == proposed
   }
 
-  claim if User.apply never called {
+  claim if User.apply never called and not has_gone_back(run, was) {
     run.current() == from and run.progress().running_cost == was.running_cost
   }
 
   claim every User.delta(_, move) returned _ {
-    if User.apply called { run.current() == User.apply(from, move) }
+    if User.apply called and not has_gone_back(run, was) { run.current() == User.apply(from, move) }
   }
 
   // A move that's no worse is always made, and a worse one only during a cooling.
@@ -142,16 +177,16 @@ pub fn take_a_move(edit run: Run<Unknown>) {
   }
 
   // What looks like a new best is confirmed, and is kept if it is one.
-  claim every User.delta(_, _) returned delta {
+  claim every User.delta(_, move) returned delta {
     if User.apply called
         and was.running_cost + delta < was.best_cost
-        and User.cost(run.current()).is_finite() {
-      run.progress().running_cost == User.cost(run.current())
-        and run.best_cost() == min(was.best_cost, User.cost(run.current()))
+        and User.cost(User.apply(from, move)).is_finite() {
+      (has_gone_back(run, was) or run.progress().running_cost == User.cost(User.apply(from, move)))
+        and run.best_cost() == min(was.best_cost, User.cost(User.apply(from, move)))
     }
   }
 
-  run.advance(1) catch _ {}
+  run.take_step()
 }
 
 // The running cost is the sum of the deltas, and while that's the true cost there's no false alarm.
@@ -160,7 +195,7 @@ pub fn step_without_drift(edit run: Run<Unknown>) {
   spec from = (old run).current()
 
   claim every User.delta(_, _) returned delta {
-    if User.apply called and User.cost never called {
+    if User.apply called and User.cost never called and not has_gone_back(run, was) {
       run.progress().running_cost == was.running_cost + delta
     }
   }
@@ -171,7 +206,7 @@ pub fn step_without_drift(edit run: Run<Unknown>) {
     }
   }
 
-  run.advance(1) catch _ {}
+  run.take_step()
 }
 
 // A step only ends a run at a number that can't be compared with other costs, or if it's the last
@@ -214,7 +249,7 @@ pub fn step_or_reheat(edit run: Run<Unknown>) {
     run.progress().phase == :settling and run.progress().temperature == 0.0
   }
 
-  run.advance(1) catch _ {}
+  run.take_step()
 }
 
 // Calibration turns down every worse move, so it mustn't go on for good. Each one that it turns
@@ -233,7 +268,7 @@ pub fn step_while_calibrating(edit run: Run<Unknown>) {
     any User.delta(_, _) returned delta { delta < 0.0 }
   }
 
-  run.advance(1) catch _ {}
+  run.take_step()
 }
 
 spec fn is_calibrating(run: Run<Unknown>) -> Bool { run.progress().phase == :calibrating }
@@ -248,19 +283,27 @@ pub spec fn deltas_never_overstate() -> Bool {
   }
 }
 
-// With such deltas, the answer is as good as every state that the run has been in.
-pub fn answer_and_path(start: Int, rng: Rng, settings: Settings, steps: Size) -> (Int, List<Int>) {
+// With such deltas, the answer is as good as every state that the run has been in, whenever it's
+// told to refine, if ever.
+pub fn answer_and_path(
+  start: Int,
+  rng: Rng,
+  settings: Settings,
+  steps: Size,
+  refine_at: Int,
+) -> (Int, List<Int>) {
   claim if succeeds and deltas_never_overstate() {
     every state in result.1 { User.cost(result.0) <= User.cost(state) }
   }
 
   var run = Run.new(Unknown {}, start, rng, settings), path: List<Int> = [start]
-  for _ in 0..steps {
+  for done in 0..steps {
     invariant run.is_sound()
     invariant if deltas_never_overstate() {
       hides_no_best(run) and every state in path { run.best_cost() <= User.cost(state) }
     }
 
+    if done == refine_at { run.refine() }
     step_without_hiding(edit run)
     path.push(run.current())
   }
@@ -273,11 +316,18 @@ spec fn hides_no_best(run: Run<Unknown>) -> Bool {
 }
 
 fn step_without_hiding(edit run: Run<Unknown>) {
-  claim if succeeds and deltas_never_overstate() and hides_no_best(old run) { hides_no_best(run) }
+  spec from = (old run).current()
+  spec is_fair = deltas_never_overstate() and hides_no_best(old run) and (old run).is_sound()
 
-  spec from = run.current()
-  spec running = run.progress().running_cost
-  spec is_fair = deltas_never_overstate() and hides_no_best(run)
+  claim if succeeds and is_fair { hides_no_best(run) }
+
+  // The path leaves out a state that the run goes back from in the step that reached it.
+  claim every User.apply(_, move) returned _ {
+    if succeeds and is_fair { run.best_cost() <= User.cost(User.apply(from, move)) }
+  }
+
+  spec was = run.progress()
+  spec running = was.running_cost
   prove every move: Int {
     if is_fair and (running + User.delta(from, move)).is_finite() {
       running + User.delta(from, move) <= User.cost(User.apply(from, move))
@@ -287,17 +337,20 @@ fn step_without_hiding(edit run: Run<Unknown>) {
   }
 
   run.advance(1)
+  spec is_back = has_gone_back(run, was)
   prove if is_fair { run.best_cost() <= run.progress().running_cost }
-  prove if User.apply never called {
+  prove if is_fair and is_back { hides_no_best(run) }
+  prove if User.apply never called and not is_back {
     run.current() == from and run.progress().running_cost == running
   }
 
   prove if is_fair and User.apply never called { hides_no_best(run) }
   prove every User.apply(_, move) returned _ {
-    run.current() == User.apply(from, move)
-      and (running + User.delta(from, move)).is_finite()
-      and (run.progress().running_cost == running + User.delta(from, move)
-        or run.progress().running_cost == User.cost(run.current()))
+    (running + User.delta(from, move)).is_finite()
+      and (is_back
+        or (run.current() == User.apply(from, move)
+          and (run.progress().running_cost == running + User.delta(from, move)
+            or run.progress().running_cost == User.cost(run.current()))))
   }
 
   prove every User.apply(_, _) returned _ {

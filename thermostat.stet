@@ -93,6 +93,8 @@ pub fn Thermostat.is_refining(self) -> Bool { @refinement is not none }
 
 // Starts over with a cooling that's held at the cold end, unless it has yet to be calibrated.
 pub fn Thermostat.refine(edit self, best_cost: Cost) {
+  claim @is_refining() and @starts_cold_from(old self)
+
   @refinement = Refinement { best_before: best_cost }
   if @stage is :annealing(range, _) { @stage = held_cooling(@settings, range) }
 }
@@ -144,6 +146,12 @@ pub fn Thermostat.tick(edit self, steps_since_best: Int, standing: Standing) -> 
         or @temperature() >= @escape.ceiling)
   }
 
+  // No reheat is colder than the cold end.
+  claim if @reheats != old @reheats {
+    @stage is :annealing(range, _) and @temperature() >= range.cold
+  }
+
+  claim @is_refining() == (old self).is_refining()
   claim if @reheats == old @reheats { identical(@escape, old @escape) }
 
   // Unless it's reheated, a cooling gets one step nearer to its end.
@@ -173,6 +181,7 @@ pub fn Thermostat.tick(edit self, steps_since_best: Int, standing: Standing) -> 
           next.hot = max(next.hot, @escape.hotter_than(cooling.range.hot))
         }
 
+        prove next.hot <= range.hot or (@settings.escalates() and next.hot <= @escape.ceiling)
         cooling = Cooling.new(@settings.schedule, next, rule.length(cooling.length))
         @reheats += 1
         return true
@@ -189,6 +198,21 @@ pub spec fn Thermostat.is_due(self, steps_since_best: Int) -> Bool {
     and @stage is :annealing(_, cooling)
     and cooling.steps_settled() + 1 >= rule.patience
     and steps_since_best >= rule.patience
+}
+
+// It's the earlier thermostat, with a new first cooling at the cold end if that had been
+// calibrated.
+pub spec fn Thermostat.starts_cold_from(self, earlier: Thermostat) -> Bool {
+  @reheats == earlier.reheats
+    and identical(@escape, earlier.escape)
+    and identical(@stopgap, earlier.stopgap)
+    and match earlier.stage {
+      :sampling(_) => identical(@stage, earlier.stage)
+      :annealing(range, _) => @stage is :annealing(kept, cooling)
+        and kept == range
+        and cooling.steps_settled() == -@settings.cooling_steps
+        and @temperature() == range.cold
+    }
 }
 
 // The temperature that the latest cooling began at.
