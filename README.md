@@ -51,7 +51,7 @@ demo/main.stet improves a school's timetable, and saves and resumes the run on t
 | `delta` | Says how much the move would add to the cost. Infinity forbids it. | For each move |
 | `apply` | Makes the move. | For each move that's accepted |
 
-The state is copied at each new best, so keep what never changes in the problem. For a rule that a state may break on the way, use a finite penalty, and keep the whole cost under about 1e12 times the smallest change that matters. Pauses are exact as long as these functions are deterministic.
+The state is copied at each new best, and whenever a refining run goes back to its answer, so keep what never changes in the problem. For a rule that a state may break on the way, use a finite penalty, and keep the whole cost under about 1e12 times the smallest change that matters. Pauses are exact as long as these functions are deterministic.
 
 ## A run
 | Call | What it does |
@@ -60,7 +60,8 @@ The state is copied at each new best, so keep what never changes in the problem.
 | `advance(steps)` | Takes that many steps. To report progress or keep to a deadline, call it in a loop. |
 | `best()`, `best_cost()` | The answer so far, and its full cost. |
 | `current()`, `problem()` | Where the search is now, and the problem that you gave it. |
-| `progress()` | `steps`, `accepted`, `last_best_step`, `start_cost`, `best_cost`, `running_cost`, `temperature`, `phase` and `reheats`. |
+| `progress()` | `steps`, `accepted`, `last_best_step`, `start_cost`, `best_cost`, `running_cost`, `temperature`, `phase`, `reheats` and `is_refining`. |
+| `refine()` | Goes back to the answer, and from then on improves it without melting it, as below. |
 | `resync()` | Corrects the running cost with the full cost. Deltas that drift upward can hide a new best, so call it now and then if yours are only estimates, or if your costs span more than about 12 digits, which makes their sum drift. |
 | `checkpoint()` | The run without its problem, which `json.encode` or `bytes.encode` can write if they can write your state. |
 | `Run.resume(problem, checkpoint)` | Carries on. It fails with `Mismatch` if the problem gives the saved answer another cost. |
@@ -82,7 +83,7 @@ If calibration meets only moves that look like rounding, it ends up measuring th
 | `cooling_steps` | 10,000 | The length of the first cooling |
 | `reheating` | `Reheating {}` | Or `none` |
 | `Calibration.samples` | 200 | How many moves to measure |
-| `Calibration.hot_acceptance` | 0.5 | The first chance of accepting a worse move of the mean size. Lower it to polish a good start |
+| `Calibration.hot_acceptance` | 0.5 | The first chance of accepting a worse move of the mean size |
 | `Calibration.cold_acceptance` | 1e-9 | The last chance of accepting one of the smallest size. It can't be above `hot_acceptance` |
 | `Calibration.patience` | 1,000 | How many worse moves in a row to ignore as rounding, before such moves are measured too |
 | `Reheating.patience` | 1,000 | How many settling steps in a row with no new best are a stall |
@@ -101,10 +102,49 @@ Calibration only sees the moves near the start, which may be far smaller than th
 - **When it comes back down.** Every cooling still falls to the cold end. Once a stall is at another cost, better or worse, or the answer has really improved, the next reheat is the usual one.
 - **What it can't free.** It never makes a forbidden move, and is unlikely to cross a hill that's hundreds of moves wide. It doesn't notice a run that wanders among dips of different costs, or one whose running cost drifts by more than the hot end between stalls. And each tenfold rise takes a whole cooling, so a short run may end first. Give the temperatures for those, or for the last, a `stretch` of 1.
 - **What it costs.** A run at its optimum looks trapped too, and so does one whose gains are tiny beside its penalties. Part of each cooling then goes on heat that it doesn't need, and with a linear schedule that's most of it. A hot run also climbs penalties that it used to avoid, so a huge one can make its running cost drift (see Limits). The answer so far is never lost. `Reheating { escalates: false }` turns the rule off.
-- **Where it applies.** Only to calibrated temperatures, since those that you give are never exceeded. A checkpoint from an earlier release resumes with the rule on, and its second reheat from then is the first that can be hotter.
+- **Where it applies.** Only to calibrated temperatures, since those that you give are never exceeded. A refining run has its own rule, and only shares the ceiling. A checkpoint from an earlier release resumes with the rule on, and its second reheat from then is the first that can be hotter.
+
+## Refining a good state
+An ordinary run melts its start, and never goes back to it. If you already have a good state, such as last term's timetable or another tool's placement, tell the run to refine it. With the weights above:
+
+```stet
+good = Piles { sides: [1.0, 1.0, 1.0, 1.0, -1.0, 1.0, -1.0, -1.0], gap: 8.0 }
+var run = Run.new(weights, good, random.new(42))
+run.refine()
+run.advance(100_000)
+```
+
+You can also call `refine` at any pause, to spend the rest of a run on its answer so far. The run then refines for good, even through checkpoints, and to tell it again changes nothing. After a fault, it fails as `advance` does.
+
+It goes back to its answer at once, drops its cooling or settling, and is held at the cold end for `cooling_steps`. That isn't a reheat. If it's calibrating, it finishes that first. It then stalls and stretches its coolings as usual, but **each reheat goes back to the answer.** If the last cooling began at T, the first row that fits takes the place of `heat` and the rule for dips:
+
+| At the stall | So that cooling | The next begins at |
+|-|-|-|
+| The running cost is more than T above the answer's | Was too hot | T / 4 |
+| The answer's cost has fallen by more than T since the cooling began | Helped | 1.5 T |
+| Otherwise | Got nowhere | 10 T |
+
+No reheat is colder than the cold end, or hotter than the hot end, except that a calibrated run that `escalates` may go up to that rule's ceiling. A hot end that came from rounding is still raised, and that reheat starts there. With no reheating, the run has its one cooling and then settles. Going back copies the answer once. It calls none of your functions, uses no random number, and isn't an accepted move or a new best.
+
+These are the mean costs of 20 seeds, with the default settings:
+
+| Problem | Steps | Start | Ordinary | Refining |
+|-|-|-|-|-|
+| Round trip of 1,000 points, from the nearest-neighbor trip | 3 million | 28.96 | 28.91 | 25.15 |
+| The same with 300 points | 10 million | 16.32 | 13.48 | 13.46 |
+| Circuit of 1,024 parts, with 20 pairs out of place | 10 million | 4,884 | 4,652 | 2,353 |
+| That circuit from a random start | 10 million | 42,180 | 4,609 | 6,290 |
+
+So it helps most when the start is good, and the run is too short to rebuild it from scratch. It's bad at these:
+- **A random or poor start.** It freezes into the nearest dip, and keeps going back there. Run in the ordinary way first, and refine at a pause if you like.
+- **A better state that's far from the answer.** It has to be reached between one reheat and the next, and each tenfold rise from the cold end takes a whole cooling.
+- **Deltas that drift upward.** Going back drops the current state unseen, even if it's really better than the answer. Call `resync` before `refine`, and now and then after it.
+- **A huge state with very short coolings,** since each reheat copies it.
+
+A checkpoint from an earlier release resumes as a run that isn't refining, and can be told to. Don't give a refining run's checkpoint to an earlier release, which refuses it as bytes, and as JSON forgets that it was refining.
 
 ## Limits
-- **Drift isn't corrected for you,** on a timer or at a reheat. The running cost is a sum of deltas, and once it has drifted upward it can hide a new best. Even exact deltas drift if your costs span more than about 12 digits. Call `resync` now and then if yours do, or if your deltas are only estimates.
+- **Drift isn't corrected for you,** on a timer or at a reheat, unless the run is refining. The running cost is a sum of deltas, and once it has drifted upward it can hide a new best. Even exact deltas drift if your costs span more than about 12 digits. Call `resync` now and then if yours do, or if your deltas are only estimates.
 - **A false alarm calls the full cost function.** That's a step that looks like a new best and isn't one. Rounding alone can raise one each time that a run returns to its best, which is rare on a large problem, but was 5% of the steps on one with two states. Exact deltas raise none if your costs are whole numbers below 2^53.
 - **A change of up to about 4e-15 of the cost is taken to be rounding,** even if it's exact, and no setting alters that. Such changes aren't annealed if there are larger ones too, so leave a huge fixed amount out of your cost.
 - **A checkpoint is trusted.** It has no checksum, and doesn't say which problem it's for, so keep it where it can't be damaged. `resume` confirms only the saved answer's cost. If you change the problem between saving and resuming, call `resync`, or the old running cost can hide new bests. If the change gives the answer another cost, `resume` fails, and you need a new run.
@@ -113,27 +153,33 @@ Calibration only sees the moves near the start, which may be far smaller than th
 These are proved for a problem whose four functions can be any that are deterministic and return, with an Int standing for a state or a move (proved.stet). They're about calls that return. It's also proved that `advance` doesn't panic, except perhaps at the checks that are listed in the next section.
 
 **The answer**
-- After any advances, resyncs, faults and resumed checkpoints, the answer's full cost is no more than the start's, however wrong the deltas are.
+- After any advances, resyncs, calls of `refine`, faults and resumed checkpoints, the answer's full cost is no more than the start's, however wrong the deltas are.
 - `best_cost()` is the full cost of `best()`, and no call on a run raises it. A state that only ties with the answer doesn't replace it.
 - If a step's move puts the running cost below the best, the new state is confirmed, and is kept if it's better. `resync` does the same for the current state.
-- If each delta either forbids its move or is no more than the true change, even after rounding, a run that has advanced with no fault answers with a state that's as good as any it has been in. With other deltas it can miss one, and that includes exact ones whose sum with the cost rounds upward.
+- If each delta either forbids its move or is no more than the true change, even after rounding, a run that has advanced with no fault answers with a state that's as good as any it has been in, whether or not it's refining. With other deltas it can miss one, and that includes exact ones whose sum with the cost rounds upward.
 
 **A step**
 - It calls `propose` once, `delta` once if there's a move, and `apply` at most once. It calls the full cost function at most once, and only if its delta puts the running cost below the best.
-- The running cost begins as the start's full cost, and a move adds its delta to it. While those sums match the full costs exactly, a step calls the full cost function only for a real new best.
-- It makes the proposed move or stays put. It always makes a move whose delta is 0 or less, unless that's a fault, and never makes a worse one while calibrating or settling.
-- It ends the run exactly when a full cost isn't finite, a delta takes the running cost to NaN or minus infinity, or it's the 2^56th. A move that takes it to plus infinity isn't made. After a fault, `advance` and `resync` fail and change nothing.
+- The running cost begins as the start's full cost, and a move adds its delta to it, unless the step then goes back to the answer. While those sums match the full costs exactly, a step calls the full cost function only for a real new best.
+- It makes the proposed move or stays put, and only a refining run's reheat then takes it anywhere else. It always makes a move whose delta is 0 or less, unless that's a fault, and never makes a worse one while calibrating or settling.
+- It ends the run exactly when a full cost isn't finite, a delta takes the running cost to NaN or minus infinity, or it's the 2^56th. A move that takes it to plus infinity isn't made. After a fault, `advance`, `resync` and `refine` fail and change nothing.
 
 **Pauses**
 - Advancing in any pieces leaves the whole run, including its random state, exactly as one call of the same total length does.
 - `Run.resume(problem, run.checkpoint())` gives the same run. Writing a checkpoint as JSON or bytes and reading it back is only tested.
 
+**Refining**
+- A run is refining exactly when it has been told to, with no fault before that. To tell it again changes nothing.
+- `refine` makes the answer the current state, with its cost as the running cost, and calls none of your functions. It keeps the answer, the settings, the temperature range, the counts, the start cost and the random state. Unless the run is calibrating, it begins a cooling of `cooling_steps` at the cold end.
+- Every reheat of a refining run starts from its answer, with the running cost at the answer's cost, however wrong the deltas are.
+- What's proved of the answer, steps, pauses and temperatures holds for a refining run too, except where it says otherwise.
+
 **Temperatures**
 - The temperature is never negative, infinite or NaN, and is 0 while calibrating or settling. A cooling never goes above its hot end, and a geometric one never warms up.
-- A run keeps its settings, and is never hotter than the temperatures that you gave.
-- If the rule for dips is on, a run that stalls at exactly the cost and best cost of its last stall is reheated at least ten times hotter than it last was, or else at least to its ceiling. The ceiling's value, the margins for "about where" and which costs a step hands to the rule are only tested.
+- A run keeps its settings, and is never hotter than the temperatures that you gave. No reheat is colder than the cold end.
+- If the rule for dips is on, a run that isn't refining and that stalls at exactly the cost and best cost of its last stall is reheated at least ten times hotter than it last was, or else at least to its ceiling. The ceiling's value, the margins for "about where" and which costs a step hands to the rule are only tested.
 - Calibration can't turn down worse moves for good. Each one counts toward its end, and only an improvement can set that count back.
-- A cooling is never cut short, and each step brings it nearer to its end. A run is reheated exactly when it has settled with no new best for as long as its patience.
+- Only `refine` cuts a cooling short, and each step brings it nearer to its end. A run is reheated exactly when it has settled with no new best for as long as its patience.
 
 ## What's checked at run time
 - The ranges of the settings, where a bad one panics.
@@ -144,6 +190,7 @@ These are proved for a problem whose four functions can be any that are determin
 ## What's only tested
 - The chance of accepting a worse move, the calibrated temperatures, what calibration takes to be rounding, that a run outgrows temperatures that came from rounding, the shapes of the schedules, and a reheat's heat and length.
 - That a trapped run gets out, in any unit of cost, and then returns to the usual heat (tests/trapped.tests, thermostat.tests).
-- That ordinary steps don't copy the state, and that a long `advance` makes no calls beyond those of its steps.
+- That a refining run's first cooling stays at the cold end, and starts there after calibration; which heat it picks at each stall; and that a reheat's going back uses no random number (tests/refining.tests, thermostat.tests, tests/model.tests).
+- That ordinary steps don't copy the state, even in a refining run, and that a long `advance` makes no calls beyond those of its steps.
 - That checkpoints read back, including those that earlier releases wrote.
 - That a run follows each of its settings, and that `progress()` agrees with a plain annealer at every step (tests/model.tests).
