@@ -141,7 +141,7 @@ So it helps most when the start is good, and the run is too short to rebuild it 
 - **Deltas that drift upward.** Going back drops the current state unseen, even if it's really better than the answer. Call `resync` before `refine`, and now and then after it.
 - **A huge state with very short coolings,** since each reheat copies it.
 
-A checkpoint from an earlier release resumes as a run that isn't refining, and can be told to. Don't give a refining run's checkpoint to an earlier release, which refuses it as bytes, and as JSON forgets that it was refining.
+A checkpoint from an earlier release resumes as a run that isn't refining, and can be told to. An earlier release refuses any of this one's checkpoints as bytes. It reads them as JSON, but forgets that a run was refining.
 
 ## Limits
 - **Drift isn't corrected for you,** on a timer or at a reheat, unless the run is refining. The running cost is a sum of deltas, and once it has drifted upward it can hide a new best. Even exact deltas drift if your costs span more than about 12 digits. Call `resync` now and then if yours do, or if your deltas are only estimates.
