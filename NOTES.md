@@ -1,11 +1,11 @@
 # Notes
 
 ## Open questions
-None.
+- Should a run from an earlier release's checkpoint be changed without its start? Those didn't save it, and without it rule 1 can't be kept, nor the start's new cost reported. So unless its answer is still its start, a change is refused until `restore_start` hands that back. The other choice is to let the saved answer stand in for the start.
 
 ## Rules that must always hold
-1. The answer is never worse than my starting state, by my full cost function, however wrong my deltas are.
-2. The cost that's reported for the answer is what my full cost function says, and running longer never makes it worse.
+1. The answer is never worse than my starting state, by the full cost function that the run has now, however wrong my deltas are.
+2. The cost that's reported for the answer is what that function says, also after a change of problem. Running longer never makes it worse, and only a change can.
 3. Advancing a run in pieces gives exactly what one call of the same total length would, wherever I pause.
 4. A run that I copy, or save and load, carries on exactly as the original would.
 5. A step that doesn't look like a new best never calls my full cost function, and never copies my state, except that a refining run copies its answer once to go back to it. No step asks for more than one move, or for its delta more than once.
@@ -16,6 +16,9 @@ None.
 10. A refining run is never hotter than temperatures that I gave, and its answer is never worse than its start.
 11. A run that's told to refine at the same step carries on exactly the same, wherever it's paused, copied, or saved and loaded.
 12. Going back to the answer calls none of my functions and uses no random number, and isn't an accepted move or a new best.
+13. A run that's changed at the same step carries on exactly the same, wherever it's paused, copied, or saved and loaded.
+14. A change isn't a step, and calls only the full cost function. One that's refused, or comes after a fault, changes nothing.
+15. A run that I never change is step for step what it was before runs could be changed, and its steps are as fast.
 
 ## Other rules
 - A state that only ties with the best doesn't replace it.
@@ -26,6 +29,8 @@ None.
 - A reheat never starts below the cold end.
 - A run that's told to refine while it's calibrating goes back to its answer then, and not again as calibration ends. What it gains while calibrating doesn't count as a gain of its first cooling.
 - A refining run's stall is judged by its running cost before it goes back. A best that `resync` finds counts as a gain of the latest cooling.
-- After a fault, every `advance`, `resync` and `refine` fails the same way and changes nothing, even in a resumed run. The step that met the fault is counted. If that step completes a stall, the run is still reheated, so a refining one ends at its answer.
+- At a change, the current state wins a tie with the start. Either one that replaces the answer is a new best at that step, which puts off a reheat, and isn't a gain of a refining run's cooling.
+- A change moves the costs of the last stall, for the rule for dips. Its best cost moves as the old answer's did, and its running cost as the answer's or the current state's did, whichever was nearer to it. If that overflows, the stall is forgotten.
+- After a fault, every `advance`, `resync`, `refine` and `change_problem` fails the same way and changes nothing, even in a resumed run. The step that met the fault is counted. If that step completes a stall, the run is still reheated, so a refining one ends at its answer.
 - A checkpoint isn't read if its temperature is outside 0 to its cooling's hot end, or isn't 0 after the cooling; if that cooling is hotter than the run's hot end, unless the run escalates and it's within the ceiling; if its factor is outside 0 to 1; if its range isn't the one that was given; if it has a mean of no samples; or if it counts more accepted moves, samples, ignored moves, reheats or cooling steps than its steps allow, or more ignored moves than its patience; or if it has counted 2^56 steps and hasn't ended. A number that's changed within those limits isn't noticed.
 - A checkpoint keeps its run's settings, so one from before `Reheating.escalates` can't turn that off.
