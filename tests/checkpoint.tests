@@ -1,5 +1,5 @@
 // Which checkpoints are read, and which are refused.
-import anneal { Calibration, Checkpoint, Progress, Run, Settings }
+import anneal { Calibration, Checkpoint, Progress, Reheating, Run, Settings }
 import bytes
 import json
 import random
@@ -52,6 +52,21 @@ test "a checkpoint from the last release before refining is still the same run" 
   resumed = Run.resume(shallow_dip(), old_checkpoint("escaping"))
   var fresh = Run.new(shallow_dip(), 0, random.new(1))
   fresh.advance(80_000)
+  expect json.encode(resumed.checkpoint()) == json.encode(fresh.checkpoint())
+}
+
+test "a refining run is step for step what it was before it could be changed" {
+  settings = Settings { cooling_steps: 100, reheating: Reheating { patience: 10, stretch: 1 } }
+  var fresh = Run.new(shallow_dip(), 0, random.new(1), settings), digest: u64 = 0
+  fresh.refine()
+  for _ in 0..100_000 {
+    fresh.advance(1)
+    digest = digest *% 31 +% u64(fresh.current()) +% fresh.progress().temperature.bits()
+  }
+
+  // The last release without changes gave this digest, and that checkpoint.
+  expect digest == 8645347250054866607
+  resumed = Run.resume(shallow_dip(), old_checkpoint("refining"))
   expect json.encode(resumed.checkpoint()) == json.encode(fresh.checkpoint())
 }
 
