@@ -58,6 +58,10 @@ pub type Run<P: Problem> { problem: P, search: Search<P.State> }
   claim every pub method { identical(@settings(), (old self).settings()) }
 
   claim every pub method {
+    if (old self).start() is not none { identical(@start(), (old self).start()) }
+  }
+
+  claim every pub method {
     if (old self).is_refining() { @is_refining() }
   }
   claim every pub method except [refine] { @is_refining() == (old self).is_refining() }
@@ -100,7 +104,7 @@ pub type Checkpoint<State: Owned> { search: Search<State> }
 pub Checkpoint<State: Owned + Json> is Json { is_saved = true }
 pub Checkpoint<State: Owned + Bytes<For>> is Bytes
 
-// A checkpoint was made for another problem, or its answer has been changed.
+// A checkpoint was made for another problem or another start, or its answer has been changed.
 pub data Mismatch {}
 
 Mismatch is Shown {
@@ -121,6 +125,7 @@ type Search<State: Owned> {
   accepted: Size = 0,
   last_best_step: Size = 0,
   fault: Fault? = none,
+  start: Start<State>? = none,  // Earlier releases didn't save it.
 } where last_best_step <= steps
   // A checkpoint is tested against these as it's read.
   claim @steps < Size.largest() or @fault is not none
@@ -129,6 +134,13 @@ type Search<State: Owned> {
 
 pub Search<State: Owned + Json> is Json
 pub Search<State: Owned + Bytes<For>> is Bytes
+
+// The state that a run began in, which a changed problem has to cost again. It's in a record so
+// that a state that's written as `null` isn't taken for a missing one.
+type Start<State: Owned> { state: State }
+
+pub Start<State: Owned + Json> is Json
+pub Start<State: Owned + Bytes<For>> is Bytes
 
 pub fn Run.new(
   take problem: P,
@@ -148,6 +160,7 @@ pub fn Run.new(
   claim if succeeds {
     identical(result.best(), old start)
       and identical(result.current(), old start)
+      and result.starts_at(old start)
       and result.progress().running_cost == result.start_cost()
   }
 
@@ -162,6 +175,7 @@ pub fn Run.new(
     start_cost: cost,
     rng,
     thermostat: Thermostat.new(settings),
+    start: Start { state: start },
   }
 
   Run { problem, search }
@@ -172,16 +186,35 @@ pub fn Run.checkpoint(self) -> Checkpoint<P.State> { Checkpoint { search: @searc
 // Carries on from a checkpoint, exactly as the run that made it would. The saved answer is
 // confirmed with the full cost function, as any new best is.
 pub fn Run.resume(take problem: P, take checkpoint: Checkpoint<P.State>) -> Run<P> fails Mismatch {
-  spec resumed = Run { problem: old problem, search: (old checkpoint).search }
+  spec resumed = Run { problem: old problem, search: (old checkpoint).search.with_start() }
 
   claim succeeds == resumed.is_sound()
   claim if succeeds { identical(result, resumed) }
 
-  search = take checkpoint.search
+  var search = take checkpoint.search
   cost = problem.cost(search.best)
   if cost != search.best_cost or cost > search.start_cost { fail Mismatch {} }
 
+  // An earlier release's answer is still its start, unless it's cheaper.
+  if search.start is none and cost == search.start_cost {
+    search.start = Start { state: search.best }
+  }
+
   Run { problem, search }
+}
+
+// Hands back the start of a run whose checkpoint is from an earlier release, so that its problem
+// can be changed. A run that has its start keeps that one, and one that has ended is left as it is.
+pub fn Run.restore_start(edit self, take start: P.State) fails Mismatch {
+  spec is_wanted = (old self).start() is none and not (old self).has_ended()
+
+  claim fails == ((old @problem).cost(old start) != (old self).start_cost())
+  claim if succeeds and is_wanted { @starts_at(old start) } else { identical(self, old self) }
+  claim identical(@problem, old @problem)
+    and identical(@search, Search { ..old @search, start: @search.start })
+
+  if @problem.cost(start) != @search.start_cost { fail Mismatch {} }
+  if @search.start is none and @search.fault is none { @search.start = Start { state: start } }
 }
 
 // Takes this many steps, each of which proposes one move. A fault ends the run for good, so later
@@ -392,6 +425,14 @@ fn confirm<P: Problem>(problem: P, edit search: Search<P.State>) {
 
 // The claims above are written in terms of these definitions, which are never compiled.
 
+pub spec fn Run.start(self) -> P.State? {
+  if @search.start is some(start) { some(start.state) } else { none }
+}
+
+pub spec fn Run.starts_at(self, state: P.State) -> Bool {
+  @start() is some(start) and identical(start, state)
+}
+
 pub spec fn Run.start_cost(self) -> F64 { @search.start_cost }
 
 pub spec fn Run.settings(self) -> Settings { @search.thermostat.settings }
@@ -402,9 +443,21 @@ pub spec fn Run.is_refining(self) -> Bool { @search.thermostat.is_refining() }
 
 pub spec fn Run.refusals_left(self) -> Int { @search.thermostat.refusals_left() }
 
-// The answer costs what the run says it does, and that's no more than the start did.
+// The answer costs what the run says it does, and that's no more than the start does. Only a run
+// that has beaten its start can be without it.
 pub spec fn Run.is_sound(self) -> Bool {
-  @problem.cost(@best()) == @best_cost() and @best_cost() <= @start_cost()
+  @problem.cost(@best()) == @best_cost()
+    and @best_cost() <= @start_cost()
+    and (@start() is not none or @best_cost() < @start_cost())
+}
+
+// The search with its answer as its start, if it has no other and has never beaten that.
+spec fn Search.with_start(self) -> Search<State> {
+  if @start is none and @best_cost == @start_cost {
+    Search { ..self, start: Start { state: @best } }
+  } else {
+    self
+  }
 }
 
 // The answer is the earlier one, unless its cost is lower.

@@ -1,5 +1,5 @@
 // Which checkpoints are read, and which are refused.
-import anneal { Calibration, Checkpoint, Progress, Reheating, Run, Settings }
+import anneal { Calibration, Checkpoint, Mismatch, Progress, Reheating, Run, Settings }
 import bytes
 import json
 import random
@@ -32,7 +32,8 @@ fn as_first_saved(run: Run<Ring>) -> Text {
 
 test "a checkpoint from the first release is still the same run" {
   (name, steps) = each(("calibrating", 3), ("cooling", 12), ("settling", 28), ("reheated", 45))
-  resumed = Run.resume(two_valleys(), old_checkpoint(name))
+  var resumed = Run.resume(two_valleys(), old_checkpoint(name))
+  resumed.restore_start(2)
   var fresh = Run.new(two_valleys(), 2, random.new(1), brisk())
   fresh.advance(steps)
   expect as_first_saved(resumed) == as_first_saved(fresh)
@@ -66,8 +67,23 @@ test "a refining run is step for step what it was before it could be changed" {
 
   // The last release without changes gave this digest, and that checkpoint.
   expect digest == 8645347250054866607
-  resumed = Run.resume(shallow_dip(), old_checkpoint("refining"))
+  var resumed = Run.resume(shallow_dip(), old_checkpoint("refining"))
+  resumed.restore_start(0)
   expect json.encode(resumed.checkpoint()) == json.encode(fresh.checkpoint())
+}
+
+test "a start that's handed back has to cost what the start did" {
+  var run = Run.resume(two_valleys(), old_checkpoint("cooling"))
+  was = json.encode(run.checkpoint())
+  expect run.restore_start(each(0, 1, 4)) fails Mismatch {}
+  expect json.encode(run.checkpoint()) == was
+}
+
+test "a run that has its start keeps it" {
+  var run = Run.new(two_valleys(), 2, random.new(1))
+  was = json.encode(run.checkpoint())
+  run.restore_start(6)  // This costs the same.
+  expect json.encode(run.checkpoint()) == was
 }
 
 test "a checkpoint from an earlier release isn't refining, and can be told to" {
