@@ -37,6 +37,31 @@ pub fn Escape.has_come_back(edit self, now: Standing, scale: Temperature) -> Boo
   (now.cost - last.cost).abs() <= scale and last.best_cost - now.best_cost <= scale / 1000.0
 }
 
+// Carries the last stall over to a changed problem, given what the current state and the answer
+// cost before and after the change. To forget it would trap a run that's changed in every cooling.
+// The stall's state isn't kept, so it's taken to move with whichever of those was nearer in cost.
+pub fn Escape.recost(edit self, was: Standing, now: Standing) {
+  last = @last_stall else return
+  is_nearer_current = (last.cost - was.cost).abs() < (last.cost - was.best_cost).abs()
+  cost = if is_nearer_current {
+    moved(last.cost, was.cost, now.cost)
+  } else {
+    moved(last.cost, was.best_cost, now.best_cost)
+  }
+
+  best_cost = moved(last.best_cost, was.best_cost, now.best_cost)
+  @last_stall = if cost.is_finite() and best_cost.is_finite() {
+    Standing { cost, best_cost }
+  } else {
+    none
+  }
+}
+
+// The cost that's as far from `to` as this one is from `from`, with no rounding if they're equal.
+fn moved(cost: Cost, from: Cost, to: Cost) -> F64 {
+  if from == to { cost } else { to + (cost - from) }
+}
+
 // The hot end to try after one that brought the run back. Coolings get longer, so a run only has a
 // few in which to find the heat that it needs.
 pub fn Escape.hotter_than(self, last: Temperature) -> Magnitude { min(10.0 * last, @ceiling) }

@@ -99,6 +99,15 @@ pub fn Thermostat.refine(edit self, best_cost: Cost) {
   if @stage is :annealing(range, _) { @stage = held_cooling(@settings, range) }
 }
 
+// Takes note of a changed problem, by what the same two states cost before and after it. The answer
+// may then have been replaced, so `best_cost` is what a refining run's gain now counts from.
+pub fn Thermostat.recost(edit self, was: Standing, now: Standing, best_cost: Cost) {
+  claim @keeps_place_of(old self) and @gains_from(best_cost)
+
+  @escape.recost(was, now)
+  if edit @refinement is some(refinement) { refinement.best_before = best_cost }
+}
+
 // It has taken at least this many steps, since each of the things that are added up here takes one.
 pub fn Thermostat.steps_counted(self) -> Int {
   match @stage {
@@ -213,6 +222,20 @@ pub spec fn Thermostat.starts_cold_from(self, earlier: Thermostat) -> Bool {
         and cooling.steps_settled() == -@settings.cooling_steps
         and @temperature() == range.cold
     }
+}
+
+// It's the earlier thermostat, apart from the costs that it remembers.
+pub spec fn Thermostat.keeps_place_of(self, earlier: Thermostat) -> Bool {
+  identical(@stage, earlier.stage)
+    and @reheats == earlier.reheats
+    and @escape.ceiling == earlier.escape.ceiling
+    and identical(@stopgap, earlier.stopgap)
+    and @is_refining() == earlier.is_refining()
+}
+
+// If it's refining, the latest cooling's gain is counted from this cost.
+pub spec fn Thermostat.gains_from(self, best_cost: F64) -> Bool {
+  if @refinement is some(refinement) { refinement.best_before == best_cost } else { true }
 }
 
 // The temperature that the latest cooling began at.

@@ -302,3 +302,68 @@ test "a refining run starts at a hot end that's raised from rounding, and goes o
   expect heater.stall_at(-9.0, -9.0) == hot
   expect heater.stall_at(-9.0, -9.0) == if heater.settings.escalates() { 10.0 * hot } else { hot }
 }
+
+// A hasty thermostat whose first temperature is 1 / ln 2, after one stall.
+fn stalled_once(cost: F64, best_cost: F64) -> Thermostat {
+  var heater = hasty(:calibrated(Calibration { samples: 1 }))
+  heater.observe(1.0, cost: 100.0)
+  _ = heater.tick(steps_since_best: 1, unmoved)
+  heater.observe(1e6, cost: 100.0)
+  _ = heater.stall_at(cost, best_cost)
+  heater
+}
+
+// Whether a stall at these costs is reheated hotter than the last one was.
+fn Thermostat.is_trapped_at(edit self, cost: F64, best_cost: F64) -> Bool {
+  last = @temperature()
+  @stall_at(cost, best_cost) > last
+}
+
+test "a dip at the answer moves with the answer, wherever the run is at the change" {
+  var heater = stalled_once(9.0, best_cost: 9.0)
+  was = Standing { cost: 50.0, best_cost: 9.0 }
+  heater.recost(was, Standing { cost: 700.0, best_cost: 30.0 }, best_cost: 30.0)
+  (cost, is_trapped) = each((30.0, true), (659.0, false))
+  expect heater.is_trapped_at(cost, best_cost: 30.0) == is_trapped
+}
+
+test "a dip that the run is still in moves with the current state" {
+  var heater = stalled_once(50.0, best_cost: 9.0)
+  was = Standing { cost: 53.0, best_cost: 9.0 }
+  heater.recost(was, Standing { cost: 703.0, best_cost: 2.0 }, best_cost: 2.0)
+  (cost, is_trapped) = each((700.0, true), (50.0, false), (43.0, false))
+  expect heater.is_trapped_at(cost, best_cost: 2.0) == is_trapped
+}
+
+test "a better answer is getting somewhere, whether it comes before a change or at one" {
+  var heater = stalled_once(50.0, best_cost: 9.0)
+  (old_answer, answer) = each((8.0, 30.0), (9.0, 29.0))
+  was = Standing { cost: 50.0, best_cost: old_answer }
+  heater.recost(was, Standing { cost: 50.0, best_cost: 30.0 }, best_cost: answer)
+  expect not heater.is_trapped_at(50.0, best_cost: answer)
+}
+
+test "a stall whose new cost would overflow is forgotten" {
+  var heater = stalled_once(F64.max_value(), best_cost: 0.0)
+  huge = Standing { cost: F64.max_value(), best_cost: F64.max_value() }
+  heater.recost(Standing { cost: 0.0, best_cost: 0.0 }, huge, huge.best_cost)
+  expect heater.escape.last_stall is none
+}
+
+test "a change that leaves the costs as they were leaves the last stall exactly" (
+  stall: Standing,
+  standing: Standing,
+) {
+  var heater = stalled_once(stall.cost, stall.best_cost)
+  heater.recost(standing, standing, standing.best_cost)
+  expect heater.escape.last_stall == stall
+}
+
+test "a refining run's gain counts from just after a change" {
+  var heater = hasty(:given(TemperatureRange { hot: 1000.0, cold: 1.0 }))
+  heater.refine(best_cost: 100.0)
+  was = Standing { cost: 90.0, best_cost: 90.0 }
+  heater.recost(was, Standing { cost: 50.0, best_cost: 300.0 }, best_cost: 50.0)
+  (answer, heat) = each((50.0, 10.0), (48.0, 1.5))
+  expect heater.stall_at(answer, answer) == heat
+}
