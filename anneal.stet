@@ -45,15 +45,19 @@ pub trait Problem: Owned + Copy {
 // A search in progress. It's a plain value, so a copy carries on just as the original would.
 pub type Run<P: Problem> { problem: P, search: Search<P.State> }
   claim every pub method {
+    if (old self).is_sound() { @is_sound() }
+  }
+
+  claim every pub method except [change_problem] {
     if (old self).is_sound() {
-      @is_sound()
-        and @best_cost() <= (old self).best_cost()
-        and @start_cost() == (old self).start_cost()
+      @best_cost() <= (old self).best_cost() and @start_cost() == (old self).start_cost()
     }
   }
 
+  claim every pub method except [change_problem] { identical(@problem, old @problem) }
+
   // A state that only ties with the best doesn't replace it.
-  claim every pub method { @search.keeps_or_beats((old self).search) }
+  claim every pub method except [change_problem] { @search.keeps_or_beats((old self).search) }
 
   claim every pub method { identical(@settings(), (old self).settings()) }
 
@@ -95,6 +99,18 @@ Fault is Shown {
       :cost_not_finite => "the full cost of a state is NaN or infinite"
       :bad_delta => "a move's delta is NaN, or takes the cost to minus infinity"
       :out_of_steps => "the run has counted 2^56 steps, which is the most that it can"
+    }
+  }
+}
+
+// Why a run wouldn't take a changed problem. Unlike a fault, this doesn't end it.
+pub type Refusal = not_finite | start_unknown
+
+Refusal is Shown {
+  fn text(self) -> LogLine {
+    match self {
+      :not_finite => "the new cost of the start, the answer or the current state is NaN or infinite"
+      :start_unknown => "an earlier release didn't save this run's start, so call restore_start"
     }
   }
 }
@@ -210,8 +226,7 @@ pub fn Run.restore_start(edit self, take start: P.State) fails Mismatch {
 
   claim fails == ((old @problem).cost(old start) != (old self).start_cost())
   claim if succeeds and is_wanted { @starts_at(old start) } else { identical(self, old self) }
-  claim identical(@problem, old @problem)
-    and identical(@search, Search { ..old @search, start: @search.start })
+  claim identical(@search, Search { ..old @search, start: @search.start })
 
   if @problem.cost(start) != @search.start_cost { fail Mismatch {} }
   if @search.start is none and @search.fault is none { @search.start = Start { state: start } }
@@ -303,6 +318,59 @@ pub fn Run.refine(edit self) fails Fault {
 
   @search.thermostat.refine(@search.best_cost)
   @search.go_back()
+}
+
+// Carries on with another problem, from the same state and the same place in the cooling. The
+// current state, the answer and the start are costed anew, and the cheapest is then the answer.
+pub fn Run.change_problem(edit self, take problem: P) fails Fault | Refusal {
+  spec was = old @search
+  spec current_cost = (old problem).cost(was.current)
+  spec answer_cost = (old problem).cost(was.best)
+
+  claim (fails Fault) == (old self).has_ended()
+  claim succeeds
+    == (not (old self).has_ended()
+      and (old self).start() is some(start)
+      and (old problem).cost(start).is_finite()
+      and current_cost.is_finite()
+      and answer_cost.is_finite())
+
+  claim if fails { identical(self, old self) }
+
+  // Every cost is by the new problem.
+  claim if succeeds {
+    identical(@problem, old problem)
+      and @is_sound()
+      and @search.running_cost == current_cost
+      and @start() is some(start)
+      and @start_cost() == @problem.cost(start)
+      and @best_cost() == min(answer_cost, min(current_cost, @start_cost()))
+  }
+
+  // Only a cheaper state replaces the answer, and that's a new best.
+  claim if succeeds and @best_cost() == answer_cost {
+    identical(@best(), was.best) and @search.last_best_step == was.last_best_step
+  }
+
+  claim if succeeds and @best_cost() < answer_cost {
+    @search.last_best_step == was.steps
+      and if @best_cost() == current_cost {
+        identical(@best(), was.current)
+      } else {
+        @starts_at(@best())
+      }
+  }
+
+  // It doesn't move the search, count as a step, use a random number or end the run.
+  claim identical(@current(), was.current) and identical(@search.rng, was.rng)
+  claim @search.steps == was.steps and @search.accepted == was.accepted
+  claim @has_ended() == (old self).has_ended()
+  claim @search.thermostat.keeps_place_of(was.thermostat)
+  claim if succeeds { @search.thermostat.gains_from(@best_cost()) }
+
+  if @search.fault is some(fault) { fail fault }
+  recost(problem, edit @search)
+  @problem = problem
 }
 
 // The answer so far.
@@ -421,6 +489,29 @@ fn confirm<P: Problem>(problem: P, edit search: Search<P.State>) {
     search.best_cost = cost
     search.last_best_step = search.steps
   }
+}
+
+// Puts a search's costs in terms of a changed problem, or else fails and changes nothing.
+fn recost<P: Problem>(problem: P, edit search: Search<P.State>) fails Refusal {
+  start = search.start else fail :start_unknown
+  start_cost = problem.cost(start.state)
+  cost = problem.cost(search.current)
+  best_cost = problem.cost(search.best)
+  if not (start_cost.is_finite() and cost.is_finite() and best_cost.is_finite()) {
+    fail :not_finite
+  }
+
+  was = Standing { cost: search.running_cost, best_cost: search.best_cost }
+  search.start_cost = start_cost
+  search.running_cost = cost
+  search.best_cost = best_cost
+  if cost < best_cost or start_cost < best_cost {
+    search.best = if cost <= start_cost { search.current } else { start.state }
+    search.best_cost = if cost <= start_cost { cost } else { start_cost }
+    search.last_best_step = search.steps
+  }
+
+  search.thermostat.recost(was, Standing { cost, best_cost }, search.best_cost)
 }
 
 // The claims above are written in terms of these definitions, which are never compiled.

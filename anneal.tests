@@ -190,6 +190,7 @@ test "nothing changes a run that has ended, even if drift was hiding a best" {
 
   expect run.resync() fails :bad_delta
   expect run.refine() fails :bad_delta
+  expect run.change_problem(two_valleys()) fails :bad_delta
   expect run.advance(100) fails :bad_delta
   expect saved(run) == stopped
 }
@@ -442,6 +443,10 @@ test "each failure says what went wrong" {
   expect "{Fault.bad_delta}" == "a move's delta is NaN, or takes the cost to minus infinity"
   expect "{Fault.out_of_steps}" == "the run has counted 2^56 steps, which is the most that it can"
   expect "{Mismatch {}}" == "the checkpoint's costs don't match this problem"
+  expect "{Refusal.not_finite}"
+    == "the new cost of the start, the answer or the current state is NaN or infinite"
+  expect "{Refusal.start_unknown}"
+    == "an earlier release didn't save this run's start, so call restore_start"
 }
 
 // The state is a row of switches, each of which costs 1 while it's on.
