@@ -1,5 +1,8 @@
 // Runs that are handed a changed problem.
-import anneal { Problem, Progress, Refusal, Reheating, Run, Settings, TemperatureRange }
+import anneal {
+  Checkpoint, Mismatch, Problem, Progress, Refusal, Reheating, Run, Settings, TemperatureRange,
+}
+import bytes
 import json
 import random { Rng }
 import ../problems { Meter, Metered, Ring, brisk, shallow_dip, two_valleys }
@@ -170,4 +173,91 @@ test "a run that's changed in every cooling still gets out of its dip" {
   }
 
   expect run.best() == 3
+}
+
+// A checkpoint after it's written and read, as JSON or as bytes.
+fn reread(checkpoint: Checkpoint<Int>, is_json: Bool) -> Checkpoint<Int> {
+  loaded = if is_json {
+    json.try_decode<Checkpoint<Int>>(json.encode(checkpoint))
+  } else {
+    bytes.try_decode<Checkpoint<Int>>(bytes.encode(checkpoint))
+  }
+
+  loaded else panic("a checkpoint reads back")
+}
+
+test "a changed run resumes with its new problem, and carries on the same" {
+  problem = row(200.0, 110.0, 160.0)
+  var whole = halfway()
+  whole.change_problem(problem)
+  saved = reread(whole.checkpoint(), is_json: true)
+  expect Run.resume(original, saved) fails Mismatch {}
+
+  var paused = Run.resume(problem, saved)
+  whole.advance(5000)
+  for step in 1..=5000 {
+    paused.advance(1)
+    if step % 37 == 0 {
+      paused = Run.resume(problem, reread(paused.checkpoint(), is_json: step % 2 == 1))
+    }
+  }
+
+  expect json.encode(paused.checkpoint()) == json.encode(whole.checkpoint())
+}
+
+type Leg = Int where 0 <= it <= 20
+
+// Some steps, and then a change to this problem.
+data Change { steps: Leg, costs: [i8; 5], bias: i8 }
+
+fn Change.ring(self) -> Ring {
+  Ring { costs: @costs.map(cost => F64(cost) / 10.0), bias: F64(@bias) / 10.0 }
+}
+
+type Changes = List<Change> where it.size <= 6
+
+test "wrong deltas and checkpoints never spoil a change" (changes: Changes, seed: u8) {
+  settings = Settings { ..brisk(), cooling_steps: 3 }
+  var whole = Run.new(Ring { costs: [2.0, 3.0, 0.0, 5.0, 1.0] }, 0, random.new(seed), settings)
+  if each(false, true) { whole.refine() }
+  var paused = copy whole
+  for change in changes {
+    whole.advance(change.steps)
+    for step in 0..change.steps {
+      paused.advance(1)
+      paused = Run.resume(paused.problem(), reread(paused.checkpoint(), is_json: step % 2 == 0))
+    }
+
+    problem = change.ring()
+    whole.change_problem(problem)
+    paused.change_problem(problem)
+    expect json.encode(paused.checkpoint()) == json.encode(whole.checkpoint())
+    expect whole.best_cost() == problem.costs[whole.best()]
+      and whole.best_cost() <= problem.costs[0]
+  }
+}
+
+// A seat is empty at the start, which JSON writes as `null`.
+data Seat { empty_cost: F64 }
+
+Seat is Problem {
+  State = Int?
+  Move = Int
+
+  fn cost(self, guest: Int?) -> F64 {
+    if guest is none { @empty_cost } else { 0.0 }
+  }
+
+  fn propose(self, _guest: Int?, edit _rng: Rng) -> Int? { 1 }
+  fn delta(self, guest: Int?, _next: Int) -> F64 { -@cost(guest) }
+  fn apply(self, edit guest: Int?, take next: Int) { guest = next }
+}
+
+test "a start that's none isn't lost in a checkpoint" {
+  var run = Run.new(Seat { empty_cost: 1.0 }, none, random.new(1))
+  run.advance(1)
+  expect run.best() == 1
+  run = Run.resume(run.problem(), json.decode<Checkpoint<Int?>>(json.encode(run.checkpoint())))
+  run.change_problem(Seat { empty_cost: -1.0 })
+  expect run.best() is none and run.best_cost() == -1.0
 }

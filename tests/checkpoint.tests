@@ -1,5 +1,5 @@
 // Which checkpoints are read, and which are refused.
-import anneal { Calibration, Checkpoint, Mismatch, Progress, Reheating, Run, Settings }
+import anneal { Calibration, Checkpoint, Mismatch, Progress, Refusal, Reheating, Run, Settings }
 import bytes
 import json
 import random
@@ -70,6 +70,34 @@ test "a refining run is step for step what it was before it could be changed" {
   var resumed = Run.resume(shallow_dip(), old_checkpoint("refining"))
   resumed.restore_start(0)
   expect json.encode(resumed.checkpoint()) == json.encode(fresh.checkpoint())
+}
+
+test "an earlier release's run that has beaten its start can be changed once it has that back" {
+  (name, problem, start) = each(
+    ("calibrating", two_valleys(), 2),
+    ("cooling", two_valleys(), 2),
+    ("settling", two_valleys(), 2),
+    ("reheated", two_valleys(), 2),
+    ("refining", shallow_dip(), 0),
+  )
+
+  var run = Run.resume(problem, old_checkpoint(name)), changed = copy problem
+  changed.costs[start] = -1.0
+  was = json.encode(run.checkpoint())
+  expect run.change_problem(changed) fails Refusal.start_unknown
+  expect json.encode(run.checkpoint()) == was and run.problem() == problem
+
+  run.restore_start(start)
+  run.change_problem(changed)
+  expect run.best() == start and run.best_cost() == -1.0
+}
+
+test "an earlier release's run whose answer was still its start can be changed, even later" {
+  var run = Run.resume(shallow_dip(), old_checkpoint(each("trapped", "escaping")))
+  while run.best_cost() > 0.0 and run.progress().steps < 2_000_000 { run.advance(10_000) }
+  expect run.best() == 3
+  run.change_problem(Ring { costs: [2.0, 3.0, 5.0, 4.0, 5.0, 3.0] })
+  expect run.best() == 0 and run.progress().start_cost == 2.0
 }
 
 test "a start that's handed back has to cost what the start did" {
