@@ -68,7 +68,7 @@ data Plain {
   cycle: List<Bool> = [],  // For each step since the last cooling began, whether it found a best.
   is_refining: Bool = false,
   stretches: Int = 0,      // The reheats since it started, or since it was told to refine.
-  best_at_cycle: Int = 0,  // The answer as the last cooling began.
+  best_at_cycle: Int = 0,  // The answer as the last cooling began, or just after a later change.
 }
 
 fn Plain.is_calibrating(self) -> Bool { not @choices.is_given and @sizes.size < @choices.samples }
@@ -145,6 +145,26 @@ fn Plain.refine(edit self) {
   if not @is_calibrating() { @begin_cooling(@ends().1) }
 }
 
+// It has taken this many steps, and started at place 0.
+fn Plain.change(edit self, ring: Ring, steps: Int) {
+  if @stalls.pop() is some((cost, best_cost)) {
+    nearest = [@best, @place].min_by(place => (@ring.costs[place] - cost).abs()) else panic("two")
+    rise = ring.costs[nearest] - @ring.costs[nearest]
+    @stalls.push((cost + rise, best_cost + ring.costs[@best] - @ring.costs[@best]))
+  }
+
+  @ring = ring
+  for place in [@place, 0] {
+    if ring.costs[place] < ring.costs[@best] {
+      @best = place
+      @last_best_step = steps
+      if @cycle.pop() is not none { @cycle.push(true) }
+    }
+  }
+
+  @best_at_cycle = @best
+}
+
 fn Plain.phase(self) -> Phase {
   if @is_calibrating() { return :calibrating }
   if @cycle.size < @length() { :cooling } else { :settling }
@@ -189,15 +209,33 @@ fn Plain.step(edit self, number: Int) {
 
 type Costs = List<i8> where it.size > 0
 
+type Pause = Int where 0 <= it < 200
+
+// After this many steps, one place gets another cost, and then every cost is raised.
+data Change { at: Pause, place: u8, cost: i8, rise: i8 }
+
+fn Change.applied_to(self, ring: Ring) -> Ring {
+  var costs = copy ring.costs
+  costs[Int(@place) % costs.size] = F64(@cost)
+  Ring { costs: costs.map(cost => cost + F64(@rise)) }
+}
+
 // Both are told to refine at each of the pauses that are listed, by the steps before them.
-fn compare(costs: Costs, choices: Choices, seed: u8, told_at: [Int]) {
-  ring = Ring { costs: costs.map(cost => F64(cost)) }
+fn compare(costs: Costs, choices: Choices, seed: u8, told_at: [Int], changes: [Change] = []) {
+  var ring = Ring { costs: costs.map(cost => F64(cost)) }
   var run = Run.new(ring, 0, random.new(seed), choices.settings())
   var plain = Plain { ring, choices, rng: random.new(seed) }
   for step in 1..=200 {
     if told_at.has(step - 1) {
       run.refine()
       plain.refine()
+    }
+
+    for change in changes {
+      if change.at != step - 1 { continue }
+      ring = change.applied_to(ring)
+      run.change_problem(ring)
+      plain.change(ring, steps: step - 1)
     }
 
     run.advance(1)
@@ -224,8 +262,6 @@ test "a run agrees with a plain annealer at every step" (costs: Costs, choices: 
   compare(costs, choices, seed, told_at: [])
 }
 
-type Pause = Int where 0 <= it < 200
-
 test "a run that's told to refine agrees with a plain annealer at every step" (
   costs: Costs,
   choices: Choices,
@@ -234,4 +270,14 @@ test "a run that's told to refine agrees with a plain annealer at every step" (
   second: Pause,
 ) {
   compare(costs, choices, seed, told_at: [first, second])
+}
+
+test "a run whose problem is changed agrees with a plain annealer at every step" (
+  costs: Costs,
+  choices: Choices,
+  seed: u8,
+  told_at: Pause,
+  changes: List<Change>,
+) {
+  compare(costs, choices, seed, told_at: if each(false, true) { [told_at] } else { [] }, changes)
 }
