@@ -361,3 +361,78 @@ fn step_without_hiding(edit run: Run<Unknown>) {
 proof fn sum_is_in_order(low: F64, high: F64, delta: F64) {
   claim if low <= high and (low + delta).is_finite() { low + delta <= high + delta }
 }
+
+// The laws below need problems that differ, so an Int stands for any version of the four functions.
+pub port Versions {
+  cost(version: Int, state: Int) pure -> F64
+  propose(version: Int, state: Int, rng: Rng) pure -> (Int?, Rng)
+  delta(version: Int, state: Int, move: Int) pure -> F64
+  apply(version: Int, state: Int, move: Int) pure -> Int
+}
+
+pub data Versioned { version: Int }
+
+pub Versioned is Problem {
+  State = Int
+  Move = Int
+
+  fn cost(self, state: Int) -> F64 { Versions.cost(@version, state) }
+
+  fn propose(self, state: Int, edit rng: Rng) -> Int? {
+    (move, rng_after) = Versions.propose(@version, state, rng)
+    rng = rng_after
+    move
+  }
+
+  fn delta(self, state: Int, move: Int) -> F64 { Versions.delta(@version, state, move) }
+  fn apply(self, edit state: Int, take move: Int) { state = Versions.apply(@version, state, move) }
+}
+
+// However a run's problem is changed among the other things that are done with it, the costs that
+// it reports are by the latest problem that it took, and by that its answer is no worse than its
+// start.
+pub fn after_changes(
+  first: Versioned,
+  start: Int,
+  rng: Rng,
+  settings: Settings,
+  actions: [(Action, Versioned?)],
+) -> (Versioned, Run<Versioned>) {
+  claim succeeds == first.cost(start).is_finite()
+  claim if succeeds {
+    result.0.cost(result.1.best()) <= result.0.cost(start)
+      and result.1.progress().best_cost == result.0.cost(result.1.best())
+      and result.1.progress().start_cost == result.0.cost(start)
+  }
+
+  var run = Run.new(first, start, rng, settings), latest = first
+  for (action, change) in actions {
+    invariant run.problem() == latest and run.is_sound()
+    invariant run.starts_at(start) and run.start_cost() == latest.cost(start)
+
+    match action {
+      :advance(steps) => run.advance(steps) catch _ {}
+      :resync => run.resync() catch _ {}
+      :refine => run.refine() catch _ {}
+      :checkpoint_and_resume => run = Run.resume(latest, run.checkpoint())
+    }
+
+    if change is some(problem) {
+      run.change_problem(problem) catch _ { continue }
+      latest = problem
+    }
+  }
+
+  (latest, run)
+}
+
+// A change only calls the new problem's full cost function, and at most three times.
+pub fn change_cheaply(edit run: Run<Versioned>, problem: Versioned) {
+  claim Versions.cost.calls.size <= 3
+  claim before Versions.cost(version, _) { version == problem.version }
+  claim Versions.propose never called
+  claim Versions.delta never called and Versions.apply never called
+  claim never panics
+
+  run.change_problem(problem) catch _ {}
+}
