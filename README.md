@@ -46,12 +46,12 @@ demo/main.stet improves a school's timetable, and saves and resumes the run on t
 ## Your problem
 | Function | What it does | When it's called |
 |-|-|-|
-| `cost` | Gives a state's full cost, which has to be finite. Lower is better. | For the start, for a step that looks like a new best, and by `resync` and `resume` |
+| `cost` | Gives a state's full cost, which has to be finite. Lower is better. | For the start, for a step that looks like a new best, and by `resync`, `resume`, `change_problem` and `restore_start` |
 | `propose` | Picks a move with the run's `rng`, or returns none to pass. | Once for each step |
 | `delta` | Says how much the move would add to the cost. Infinity forbids it. | For each move |
 | `apply` | Makes the move. | For each move that's accepted |
 
-The state is copied at each new best, and whenever a refining run goes back to its answer, so keep what never changes in the problem. For a rule that a state may break on the way, use a finite penalty, and keep the whole cost under about 1e12 times the smallest change that matters. Pauses are exact as long as these functions are deterministic.
+The state is copied at each new best, and whenever a refining run goes back to its answer, so keep what never changes in the problem. A run and its checkpoints hold three states: the current one, the answer and the start. For a rule that a state may break on the way, use a finite penalty, and keep the whole cost under about 1e12 times the smallest change that matters. Pauses are exact as long as these functions are deterministic.
 
 ## A run
 | Call | What it does |
@@ -59,9 +59,11 @@ The state is copied at each new best, and whenever a refining run goes back to i
 | `Run.new(problem, start, rng)` | Starts a run. A fourth argument gives its `Settings`. |
 | `advance(steps)` | Takes that many steps. To report progress or keep to a deadline, call it in a loop. |
 | `best()`, `best_cost()` | The answer so far, and its full cost. |
-| `current()`, `problem()` | Where the search is now, and the problem that you gave it. |
+| `current()`, `problem()` | Where the search is now, and the problem that it's using. |
 | `progress()` | `steps`, `accepted`, `last_best_step`, `start_cost`, `best_cost`, `running_cost`, `temperature`, `phase`, `reheats` and `is_refining`. |
 | `refine()` | Goes back to the answer, and from then on improves it without melting it, as below. |
+| `change_problem(problem)` | Carries on with another problem of the same type, as below. |
+| `restore_start(start)` | Gives an earlier release's run its start back, so that it can be changed. |
 | `resync()` | Corrects the running cost with the full cost. Deltas that drift upward can hide a new best, so call it now and then if yours are only estimates, or if your costs span more than about 12 digits, which makes their sum drift. |
 | `checkpoint()` | The run without its problem, which `json.encode` or `bytes.encode` can write if they can write your state. |
 | `Run.resume(problem, checkpoint)` | Carries on. It fails with `Mismatch` if the problem gives the saved answer another cost. |
@@ -141,28 +143,59 @@ So it helps most when the start is good, and the run is too short to rebuild it 
 - **Deltas that drift upward.** Going back drops the current state unseen, even if it's really better than the answer. Call `resync` before `refine`, and now and then after it.
 - **A huge state with very short coolings,** since each reheat copies it.
 
-A checkpoint from an earlier release resumes as a run that isn't refining, and can be told to. An earlier release refuses any of this one's checkpoints as bytes. It reads them as JSON, but forgets that a run was refining.
+A checkpoint from before runs could refine resumes as a run that isn't refining, and can be told to. An earlier release refuses any of this one's checkpoints as bytes. It reads them as JSON, but forgets the start, and if it can't refine, that a run was refining.
+
+## Changing the problem
+If a weight turns out to be wrong, hand the run a changed problem at any pause, as often as you like. With the school in demo/main.stet:
+
+```stet
+var run = Run.new(School { clash_cost: 10, repeat_cost: 1 }, first_draft(), random.new(1))
+run.advance(5000)
+run.change_problem(School { clash_cost: 50, repeat_cost: 1 })
+run.advance(5000)
+```
+
+From then on the run uses the new problem, and every cost that it reports is by that problem, including `start_cost`.
+- **The current state stays,** and its new full cost becomes the running cost.
+- **The answer is costed anew, so its cost may rise.** The current state or the start replaces it if that's now cheaper, so it's still never worse than the start. Earlier answers aren't kept, so changing back doesn't bring one back.
+- **The run keeps its place:** its settings, temperatures, cooling or calibration, counts and random state. A refining run goes on refining, and counts that cooling's gain from just after the change.
+- **It isn't a step.** It calls the new full cost function three times, for those three states, and none of your other functions.
+- **If one of those costs isn't finite, it's refused** with `Refusal.not_finite`. That isn't a fault, and the run is as it was, with its old problem. After a fault, it fails as `advance` does, and changes nothing.
+
+**The temperatures aren't calibrated again, so costs on a very different scale need a new run.** The states aren't touched either, so keep what depends on the weights out of them. The `gap` in the first example would go stale if the grams changed, and make its deltas wrong.
+
+The rule for dips carries on across a change, by estimating what the last stall would now cost. If the run's dip is neither its answer nor where it is at the change, that can miss, and the next reheat is then the usual one.
+
+To change a saved run, resume it with its old problem first. Later checkpoints resume with the new one. **Earlier releases didn't save the start,** so if such a run had already beaten its start, a change is refused with `Refusal.start_unknown` until you hand that back:
+
+```stet
+var run = Run.resume(old_school, checkpoint)
+run.restore_start(first_draft())
+run.change_problem(new_school)
+```
+
+`restore_start` fails with `Mismatch` unless the run's problem gives that state the run's `start_cost`, which is all that it can check. It leaves a run alone that has its start, or has ended.
 
 ## Limits
 - **Drift isn't corrected for you,** on a timer or at a reheat, unless the run is refining. The running cost is a sum of deltas, and once it has drifted upward it can hide a new best. Even exact deltas drift if your costs span more than about 12 digits. Call `resync` now and then if yours do, or if your deltas are only estimates.
 - **A false alarm calls the full cost function.** That's a step that looks like a new best and isn't one. Rounding alone can raise one each time that a run returns to its best, which is rare on a large problem, but was 5% of the steps on one with two states. Exact deltas raise none if your costs are whole numbers below 2^53.
 - **A change of up to about 4e-15 of the cost is taken to be rounding,** even if it's exact, and no setting alters that. Such changes aren't annealed if there are larger ones too, so leave a huge fixed amount out of your cost.
-- **A checkpoint is trusted.** It has no checksum, and doesn't say which problem it's for, so keep it where it can't be damaged. `resume` confirms only the saved answer's cost. If you change the problem between saving and resuming, call `resync`, or the old running cost can hide new bests. If the change gives the answer another cost, `resume` fails, and you need a new run.
+- **A checkpoint is trusted.** It has no checksum, and doesn't say which problem it's for, so keep it where it can't be damaged. `resume` confirms only the saved answer's cost. So resume with the problem that the run had, and then call `change_problem`. With another one, `resume` fails if the answer's cost differs, and otherwise keeps the old running cost and start cost.
 
 ## What's proved
 These are proved for a problem whose four functions can be any that are deterministic and return, with an Int standing for a state or a move (proved.stet). They're about calls that return. It's also proved that `advance` doesn't panic, except perhaps at the checks that are listed in the next section.
 
 **The answer**
-- After any advances, resyncs, calls of `refine`, faults and resumed checkpoints, the answer's full cost is no more than the start's, however wrong the deltas are.
-- `best_cost()` is the full cost of `best()`, and no call on a run raises it. A state that only ties with the answer doesn't replace it.
+- After any advances, resyncs, calls of `refine`, faults and resumed checkpoints, the answer's full cost is no more than the start's, however wrong the deltas are. With changes among them, that holds by the latest problem that the run took, and `start_cost` is by that problem too.
+- `best_cost()` is the full cost of `best()` by the run's problem, and no call but `change_problem` raises it. A state that only ties with the answer doesn't replace it.
 - If a step's move puts the running cost below the best, the new state is confirmed, and is kept if it's better. `resync` does the same for the current state.
-- If each delta either forbids its move or is no more than the true change, even after rounding, a run that has advanced with no fault answers with a state that's as good as any it has been in, whether or not it's refining. With other deltas it can miss one, and that includes exact ones whose sum with the cost rounds upward.
+- If each delta either forbids its move or is no more than the true change, even after rounding, a run that has advanced with no fault and no change answers with a state that's as good as any it has been in, whether or not it's refining. With other deltas it can miss one, and that includes exact ones whose sum with the cost rounds upward.
 
 **A step**
 - It calls `propose` once, `delta` once if there's a move, and `apply` at most once. It calls the full cost function at most once, and only if its delta puts the running cost below the best.
 - The running cost begins as the start's full cost, and a move adds its delta to it, unless the step then goes back to the answer. While those sums match the full costs exactly, a step calls the full cost function only for a real new best.
 - It makes the proposed move or stays put, and only a refining run's reheat then takes it anywhere else. It always makes a move whose delta is 0 or less, unless that's a fault, and never makes a worse one while calibrating or settling.
-- It ends the run exactly when a full cost isn't finite, a delta takes the running cost to NaN or minus infinity, or it's the 2^56th. A move that takes it to plus infinity isn't made. After a fault, `advance`, `resync` and `refine` fail and change nothing.
+- It ends the run exactly when a full cost isn't finite, a delta takes the running cost to NaN or minus infinity, or it's the 2^56th. A move that takes it to plus infinity isn't made. After a fault, `advance`, `resync`, `refine` and `change_problem` fail and change nothing.
 
 **Pauses**
 - Advancing in any pieces leaves the whole run, including its random state, exactly as one call of the same total length does.
@@ -173,6 +206,13 @@ These are proved for a problem whose four functions can be any that are determin
 - `refine` makes the answer the current state, with its cost as the running cost, and calls none of your functions. It keeps the answer, the settings, the temperature range, the counts, the start cost and the random state. Unless the run is calibrating, it begins a cooling of `cooling_steps` at the cold end.
 - Every reheat of a refining run starts from its answer, with the running cost at the answer's cost, however wrong the deltas are.
 - What's proved of the answer, steps, pauses and temperatures holds for a refining run too, except where it says otherwise.
+
+**A change**
+- It's taken exactly when the run has no fault, has its start, and the new costs of the start, the answer and the current state are finite. Otherwise the run is left as it was. It doesn't panic, unless your function does.
+- The run then has the new problem, the running cost is the current state's new cost, and the answer is the cheapest of those three states. The old answer wins a tie, and then the current state does.
+- It keeps the current state, the start, the settings, the temperatures, the place in the cooling or calibration, the counts of steps, moves and reheats, and the random state. A refining run still is one, and its gain counts from the answer's cost after the change.
+- It calls the new full cost function at most three times, and none of your other functions.
+- What's proved of steps and pauses holds from any run, so it holds after a change too.
 
 **Temperatures**
 - The temperature is never negative, infinite or NaN, and is 0 while calibrating or settling. A cooling never goes above its hot end, and a geometric one never warms up.
@@ -192,5 +232,6 @@ These are proved for a problem whose four functions can be any that are determin
 - That a trapped run gets out, in any unit of cost, and then returns to the usual heat (tests/trapped.tests, thermostat.tests).
 - That a refining run's first cooling stays at the cold end, and starts there after calibration; which heat it picks at each stall; and that a reheat's going back uses no random number (tests/refining.tests, thermostat.tests, tests/model.tests).
 - That ordinary steps don't copy the state, even in a refining run, and that a long `advance` makes no calls beyond those of its steps.
+- That a trapped run still gets out if it's changed in every cooling, and how a change moves its last stall (tests/changing.tests, thermostat.tests). That a run that's never changed takes the steps that it did in earlier releases.
 - That checkpoints read back, including those that earlier releases wrote.
 - That a run follows each of its settings, and that `progress()` agrees with a plain annealer at every step (tests/model.tests).
