@@ -185,6 +185,8 @@ run.change_problem(new_school)
 ## What's proved
 These are proved for a problem whose four functions can be any that are deterministic and return, with an Int standing for a state or a move (proved.stet). They're about calls that return. It's also proved that `advance` doesn't panic, except perhaps at the checks that are listed in the next section.
 
+They assume that you resume a checkpoint with the problem that its run had, and give `restore_start` the real start. Each of those calls only checks one cost, so a wrong problem or start can get through, and the answer may then be worse than your start.
+
 **The answer**
 - After any advances, resyncs, calls of `refine`, faults and resumed checkpoints, the answer's full cost is no more than the start's, however wrong the deltas are. With changes among them, that holds by the latest problem that the run took, and `start_cost` is by that problem too.
 - `best_cost()` is the full cost of `best()` by the run's problem, and no call but `change_problem` raises it. A state that only ties with the answer doesn't replace it.
@@ -217,9 +219,9 @@ These are proved for a problem whose four functions can be any that are determin
 **Temperatures**
 - The temperature is never negative, infinite or NaN, and is 0 while calibrating or settling. A cooling never goes above its hot end, and a geometric one never warms up.
 - A run keeps its settings, and is never hotter than the temperatures that you gave. No reheat is colder than the cold end.
-- If the rule for dips is on, a run that isn't refining and that stalls at exactly the cost and best cost of its last stall is reheated at least ten times hotter than it last was, or else at least to its ceiling. The ceiling's value, the margins for "about where" and which costs a step hands to the rule are only tested.
+- If the rule for dips is on, a run that isn't refining and that stalls at exactly the cost and best cost of its last stall is reheated at least ten times hotter than it last was, or else at least to its ceiling. That isn't proved if the problem was changed between the two stalls. The ceiling's value, the margins for "about where" and that the rule is given the run's real costs are only tested.
 - Calibration can't turn down worse moves for good. Each one counts toward its end, and only an improvement can set that count back.
-- Only `refine` cuts a cooling short, and each step brings it nearer to its end. A run is reheated exactly when it has settled with no new best for as long as its patience.
+- Only `refine` cuts a cooling short, and each step brings it nearer to its end. A run is reheated exactly when it has settled with no new best for as long as its patience. A change that replaces the answer counts as a new best, so frequent changes can put off every reheat.
 
 ## What's checked at run time
 - The ranges of the settings, where a bad one panics.
@@ -232,6 +234,8 @@ These are proved for a problem whose four functions can be any that are determin
 - That a trapped run gets out, in any unit of cost, and then returns to the usual heat (tests/trapped.tests, thermostat.tests).
 - That a refining run's first cooling stays at the cold end, and starts there after calibration; which heat it picks at each stall; and that a reheat's going back uses no random number (tests/refining.tests, thermostat.tests, tests/model.tests).
 - That ordinary steps don't copy the state, even in a refining run, and that a long `advance` makes no calls beyond those of its steps.
-- That a trapped run still gets out if it's changed in every cooling, and how a change moves its last stall (tests/changing.tests, thermostat.tests). That a run that's never changed takes the steps that it did in earlier releases.
+- That a trapped run still gets out if it's changed in every cooling, but only for changes that add the same amount to every cost (tests/changing.tests). Other changes can keep it trapped, which is a bug (REVIEWS.md).
+- How a change moves the costs of the last stall (thermostat.tests).
+- That a run that's never changed takes the steps that it did in earlier releases.
 - That checkpoints read back, including those that earlier releases wrote.
 - That a run follows each of its settings, and that `progress()` agrees with a plain annealer at every step (tests/model.tests).
