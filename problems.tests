@@ -41,6 +41,9 @@ pub fn two_valleys() -> Ring { Ring { costs: [2.0, 3.0, 5.0, 3.0, 0.0, 3.0, 5.0,
 // From place 0, the only moves on offer are thousands of times smaller than the hills beyond them.
 pub fn shallow_dip() -> Ring { Ring { costs: [2.0, 2.001, 5.0, 0.0, 5.0, 2.001] } }
 
+// The same dip, with its two lowest costs swapped.
+pub fn swapped_dip() -> Ring { Ring { costs: [2.001, 2.0, 5.0, 0.0, 5.0, 2.0] } }
+
 // A ring whose first move only differs by rounding, and whose way out is rarely proposed.
 pub data Ripple { ring: Ring = Ring { costs: [0.3, 0.1 + 0.2, 1e9, 0.0, 1.0] } }
 

@@ -3,7 +3,7 @@ import anneal { Calibration, Checkpoint, Mismatch, Progress, Refusal, Reheating,
 import bytes
 import json
 import random
-import ../problems { Ring, Ripple, brisk, shallow_dip, steady, two_valleys }
+import ../problems { Ring, Ripple, brisk, shallow_dip, steady, swapped_dip, two_valleys }
 
 // Earlier releases wrote these, so don't write them again to make a test pass. saved/ doesn't
 // record a generic type, so nothing else would notice if a Checkpoint's own fields changed.
@@ -70,6 +70,15 @@ test "a refining run is step for step what it was before it could be changed" {
   var resumed = Run.resume(shallow_dip(), old_checkpoint("refining"))
   resumed.restore_start(0)
   expect json.encode(resumed.checkpoint()) == json.encode(fresh.checkpoint())
+}
+
+test "a run that an earlier release changed resumes with its new problem, and gets out" {
+  var run = Run.resume(swapped_dip(), old_checkpoint("changed"))
+  expect run.progress() is Progress { steps: 20_000, reheats: 1, .. }
+  expect run.best_cost() == 2.0 and run.progress().start_cost == 2.001
+
+  run.advance(1_000_000)
+  expect run.best_cost() == 0.0
 }
 
 test "an earlier release's run that has beaten its start can be changed once it has that back" {

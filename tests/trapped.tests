@@ -192,3 +192,21 @@ test "a run that was calibrated on rounding gets out once it meets a real move" 
 
   expect freed >= 15
 }
+
+test "real moves from a cost of 0 keep their temperatures, beside one that's 1e12 times as large" {
+  set_time_limit(120s)
+  settings = Settings { reheating: Reheating { escalates: false } }
+  var digest: u64 = 0, hottest = 0.0
+  for seed in 1..=20 {
+    var run = Run.new(Ring { costs: [0.0, 1.0, 1e12, 1.0] }, 0, random.new(seed), settings)
+    for _ in 0..1_000_000 {
+      run.advance(1)
+      temperature = run.progress().temperature
+      digest = digest *% 31 +% u64(run.current()) +% temperature.bits()
+      hottest = max(hottest, temperature)
+    }
+  }
+
+  // The last release that only measured rounding against the cost gave this digest.
+  expect digest == 4889161113999429438 and hottest == 1.0 / 2.0.ln()
+}
