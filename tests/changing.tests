@@ -205,6 +205,30 @@ test "a changed run resumes with its new problem, and carries on the same" {
   expect json.encode(paused.checkpoint()) == json.encode(whole.checkpoint())
 }
 
+test "a checkpoint is refused if the problem gives its start another cost" {
+  saved = reread(halfway().checkpoint(), is_json: each(true, false))
+  for first in [50.0, 150.0, 250.0, F64.infinity(), 0.0 / 0.0] {
+    expect Run.resume(row(first, 100.0, 130.0), saved) fails Mismatch {}
+  }
+
+  expect Run.resume(original, saved).progress().start_cost == 200.0
+}
+
+test "resuming doesn't notice another cost for the current state" {
+  run = Run.resume(row(200.0, 100.0, 160.0), halfway().checkpoint())
+  expect run.current() == 2 and run.progress().running_cost == 130.0
+}
+
+test "after a change to the start's cost alone, only the new problem resumes" {
+  problem = row(250.0, 100.0, 130.0)
+  var run = halfway()
+  run.change_problem(problem)
+  saved = reread(run.checkpoint(), is_json: each(true, false))
+  resumed = Run.resume(problem, saved)
+  expect resumed.progress().start_cost == 250.0 and resumed.best_cost() == 100.0
+  expect Run.resume(original, saved) fails Mismatch {}
+}
+
 type Leg = Int where 0 <= it <= 20
 
 // Some steps, and then a change to this problem.
