@@ -534,12 +534,16 @@ pub spec fn Run.is_refining(self) -> Bool { @search.thermostat.is_refining() }
 
 pub spec fn Run.refusals_left(self) -> Int { @search.thermostat.refusals_left() }
 
-// The answer costs what the run says it does, and that's no more than the start does. Only a run
+// The answer and the start cost what the run says they do, and the answer costs no more. Only a run
 // that has beaten its start can be without it.
 pub spec fn Run.is_sound(self) -> Bool {
   @problem.cost(@best()) == @best_cost()
     and @best_cost() <= @start_cost()
-    and (@start() is not none or @best_cost() < @start_cost())
+    and if @start() is some(start) {
+      @problem.cost(start) == @start_cost()
+    } else {
+      @best_cost() < @start_cost()
+    }
 }
 
 // The search with its answer as its start, if it has no other and has never beaten that.

@@ -426,6 +426,19 @@ pub fn after_changes(
   (latest, run)
 }
 
+// Whatever problem a checkpoint is resumed with, if it has its start then the run reports that
+// start's real cost, and its answer is no worse, however far it's advanced.
+pub fn resumed_with(problem: Versioned, saved: Run<Versioned>, steps: Size) -> Run<Versioned> {
+  claim if succeeds and saved.start() is some(start) {
+    result.progress().start_cost == problem.cost(start)
+      and problem.cost(result.best()) <= problem.cost(start)
+  }
+
+  var run = Run.resume(problem, saved.checkpoint())
+  run.advance(steps) catch _ {}
+  run
+}
+
 // A change only calls the new problem's full cost function, and at most three times.
 pub fn change_cheaply(edit run: Run<Versioned>, problem: Versioned) {
   claim Versions.cost.calls.size <= 3
