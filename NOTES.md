@@ -1,7 +1,7 @@
 # Notes
 
 ## Open questions
-- Should a run from an earlier release's checkpoint be changed without its start? Those didn't save it, and without it rule 1 can't be kept, nor the start's new cost reported. So unless its answer is still its start, a change is refused until `restore_start` hands that back. The other choice is to let the saved answer stand in for the start.
+None.
 
 ## Rules that must always hold
 1. The answer is never worse than my starting state, by the full cost function that the run has now, however wrong my deltas are.
@@ -19,6 +19,7 @@
 13. A run that's changed at the same step carries on exactly the same, wherever it's paused, copied, or saved and loaded.
 14. A change isn't a step, and calls only the full cost function. One that's refused, or comes after a fault, changes nothing.
 15. A run that I never change is step for step what it was before runs could be changed, and its steps are as fast.
+16. If a checkpoint has its start, the run that resumes from it reports that start's real cost, and its answer is no worse, whatever problem I resume it with.
 
 ## Other rules
 - A state that only ties with the best doesn't replace it.

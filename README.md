@@ -66,7 +66,7 @@ The state is copied at each new best, and whenever a refining run goes back to i
 | `restore_start(start)` | Gives an earlier release's run its start back, so that it can be changed. |
 | `resync()` | Corrects the running cost with the full cost. Deltas that drift upward can hide a new best, so call it now and then if yours are only estimates, or if your costs span more than about 12 digits, which makes their sum drift. |
 | `checkpoint()` | The run without its problem, which `json.encode` or `bytes.encode` can write if they can write your state. |
-| `Run.resume(problem, checkpoint)` | Carries on. It fails with `Mismatch` if the problem gives the saved answer another cost. |
+| `Run.resume(problem, checkpoint)` | Carries on. It fails with `Mismatch` if the problem gives the saved answer or the saved start another cost. |
 
 A run fails with a `Fault` at a full cost that isn't finite, a delta that's NaN or takes the cost to minus infinity, or its 2^56th step. That ends it, but `best()` still has its answer.
 
@@ -180,15 +180,17 @@ run.change_problem(new_school)
 - **Drift isn't corrected for you,** on a timer or at a reheat, unless the run is refining. The running cost is a sum of deltas, and once it has drifted upward it can hide a new best. Even exact deltas drift if your costs span more than about 12 digits. Call `resync` now and then if yours do, or if your deltas are only estimates.
 - **A false alarm calls the full cost function.** That's a step that looks like a new best and isn't one. Rounding alone can raise one each time that a run returns to its best, which is rare on a large problem, but was 5% of the steps on one with two states. Exact deltas raise none if your costs are whole numbers below 2^53.
 - **A change of up to about 4e-15 of the cost is taken to be rounding,** even if it's exact, and no setting alters that. Such changes aren't annealed if there are larger ones too, so leave a huge fixed amount out of your cost.
-- **A checkpoint is trusted.** It has no checksum, and doesn't say which problem it's for, so keep it where it can't be damaged. `resume` confirms only the saved answer's cost. So resume with the problem that the run had, and then call `change_problem`. With another one, `resume` fails if the answer's cost differs, and otherwise keeps the old running cost and start cost.
+- **A checkpoint is trusted.** It has no checksum, and doesn't say which problem it's for, so keep it where it can't be damaged. `resume` confirms only the costs of the saved answer and the saved start, with one call of the full cost function for each. So resume with the problem that the run had, and then call `change_problem`.
+- **Another problem goes unnoticed if it gives those two states the same costs.** The answer is still no worse than the start, but the run keeps its old running cost, which can hide a new best until you call `resync`. If a checkpoint is from a release that didn't save the start, only its answer is confirmed. With another problem, its `start_cost` may then be wrong, and its answer worse than your start.
 
 ## What's proved
 These are proved for a problem whose four functions can be any that are deterministic and return, with an Int standing for a state or a move (proved.stet). They're about calls that return. It's also proved that `advance` doesn't panic, except perhaps at the checks that are listed in the next section.
 
-They assume that you resume a checkpoint with the problem that its run had, and give `restore_start` the real start. Each of those calls only checks one cost, so a wrong problem or start can get through, and the answer may then be worse than your start.
+For a checkpoint that has no start, they assume that you resume it with the problem that its run had, and give `restore_start` the real start. Each of those calls can only check one cost, so a wrong problem or start can get through, and the answer may then be worse than your start.
 
 **The answer**
 - After any advances, resyncs, calls of `refine`, faults and resumed checkpoints, the answer's full cost is no more than the start's, however wrong the deltas are. With changes among them, that holds by the latest problem that the run took, and `start_cost` is by that problem too.
+- If a checkpoint has its start, a run that resumes from it reports that start's real cost, and its answer is no worse, whatever problem you resume it with.
 - `best_cost()` is the full cost of `best()` by the run's problem, and no call but `change_problem` raises it. A state that only ties with the answer doesn't replace it.
 - If a step's move puts the running cost below the best, the new state is confirmed, and is kept if it's better. `resync` does the same for the current state.
 - If each delta either forbids its move or is no more than the true change, even after rounding, a run that has advanced with no fault and no change answers with a state that's as good as any it has been in, whether or not it's refining. With other deltas it can miss one, and that includes exact ones whose sum with the cost rounds upward.
@@ -227,7 +229,7 @@ They assume that you resume a checkpoint with the problem that its run had, and 
 - The ranges of the settings, where a bad one panics.
 - That calibration's counts, sizes and temperatures are in range.
 - That a cooling's factor is from 0 to 1, as that cooling begins. The proofs about temperatures rely on this.
-- A checkpoint, as it's read. One with an impossible temperature, factor or count isn't read, and `resume` confirms its answer. It's proved that a run never has such a temperature, or a count that's above its steps.
+- A checkpoint, as it's read. One with an impossible temperature, factor or count isn't read, and `resume` confirms its answer, and its start if it has one. It's proved that a run never has such a temperature, or a count that's above its steps.
 
 ## What's only tested
 - The chance of accepting a worse move, the calibrated temperatures, what calibration takes to be rounding, that a run outgrows temperatures that came from rounding, the shapes of the schedules, and a reheat's heat and length.

@@ -199,8 +199,8 @@ pub fn Run.new(
 
 pub fn Run.checkpoint(self) -> Checkpoint<P.State> { Checkpoint { search: @search } }
 
-// Carries on from a checkpoint, exactly as the run that made it would. The saved answer is
-// confirmed with the full cost function, as any new best is.
+// Carries on from a checkpoint, exactly as the run that made it would. The saved answer and start
+// are confirmed with the full cost function, as any new best is.
 pub fn Run.resume(take problem: P, take checkpoint: Checkpoint<P.State>) -> Run<P> fails Mismatch {
   spec resumed = Run { problem: old problem, search: (old checkpoint).search.with_start() }
 
@@ -210,6 +210,9 @@ pub fn Run.resume(take problem: P, take checkpoint: Checkpoint<P.State>) -> Run<
   var search = take checkpoint.search
   cost = problem.cost(search.best)
   if cost != search.best_cost or cost > search.start_cost { fail Mismatch {} }
+  if search.start is some(start) and problem.cost(start.state) != search.start_cost {
+    fail Mismatch {}
+  }
 
   // An earlier release's answer is still its start, unless it's cheaper.
   if search.start is none and cost == search.start_cost {

@@ -86,7 +86,7 @@ test "a long call pays once for each move, through calibration, cooling and rehe
   expect Meter.full_cost.calls.size == 1  // It started at the lowest place.
 }
 
-test "a resync and a resume each pay for one full cost, and reading a run is free" {
+test "a resync pays for one full cost and a resume for two, and reading a run is free" {
   problem = Metered { ring: two_valleys() }
   var run = Run.new(problem, 0, random.new(1))
   run.resync()
@@ -94,7 +94,7 @@ test "a resync and a resume each pay for one full cost, and reading a run is fre
 
   run = Run.resume(problem, run.checkpoint())
   expect run.best_cost() == 2.0 and run.progress().best_cost == 2.0
-  expect Meter.full_cost.calls.size == 3 and Meter.propose never called
+  expect Meter.full_cost.calls.size == 4 and Meter.propose never called
 }
 
 test "a false alarm corrects the running cost" {
