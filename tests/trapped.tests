@@ -6,7 +6,7 @@ import bytes
 import json
 import math { tau }
 import random { Rng }
-import ../problems { Meter, Metered, Ring, Ripple, shallow_dip }
+import ../problems { Meter, Metered, Ring, Ripple, shallow_dip, swapped_dip }
 
 // Is reheated about every hundred steps.
 fn restless() -> Settings {
@@ -29,15 +29,15 @@ test "a run gets out of a shallow dip, by the same path in any unit of cost" {
 }
 
 // Numbers to tune in small moves. Each has a dip near every whole number, and the lowest is at 0.
-data Dials {}
+data Dials { weight: F64 = 1.0 }
 
-fn dial_cost(x: F64) -> F64 { x * x + 10.0 - 10.0 * (tau * x).cos() }
+fn Dials.cost_at(self, x: F64) -> F64 { @weight * x * x + 10.0 - 10.0 * (tau * x).cos() }
 
 Dials is Problem {
   State = List<F64>
   Move = (Int, F64)  // A dial, and its new value.
 
-  fn cost(self, dials: List<F64>) -> F64 { dials.map(dial_cost).sum() }
+  fn cost(self, dials: List<F64>) -> F64 { dials.map(x => @cost_at(x)).sum() }
 
   fn propose(self, dials: List<F64>, edit rng: Rng) -> (Int, F64)? {
     at = rng.below(dials.size)
@@ -45,7 +45,7 @@ Dials is Problem {
   }
 
   fn delta(self, dials: List<F64>, turn: (Int, F64)) -> F64 {
-    dial_cost(turn.1) - dial_cost(dials[turn.0])
+    @cost_at(turn.1) - @cost_at(dials[turn.0])
   }
 
   fn apply(self, edit dials: List<F64>, take turn: (Int, F64)) { dials[turn.0] = turn.1 }
@@ -63,6 +63,83 @@ test "a run that only polishes its dip gets out of it" {
   expect total / 20.0 < 42.0  // The bottom of the first dip is 44.77.
 }
 
+test "a run whose weight is changed a little in every cooling gets out of its dip" {
+  set_time_limit(120s)
+  (first, rise) = each((1.0, 0.05), (2.0, -0.05))
+  var freed = 0
+  for seed in 1..=20 {
+    var run = Run.new(Dials { weight: first }, List.filled(5, 3.0), random.new(seed))
+    for change in 1..=20 {
+      run.advance(50_000)
+      run.change_problem(Dials { weight: first + rise * F64(change) })
+    }
+
+    if run.best().any(x => x < 2.5) { freed += 1 }
+  }
+
+  expect freed >= 8
+}
+
+fn dip_after(changes: Int) -> Ring {
+  if changes % 2 == 0 { shallow_dip() } else { swapped_dip() }
+}
+
+test "a run gets out of a dip whose lowest place keeps being changed" {
+  set_time_limit(120s)
+  steps = each(5000, 1000, 50_000)
+  var run = Run.new(shallow_dip(), 0, random.new(each(1..=20)))
+  for change in 1..=1_000_000 / steps {
+    run.advance(steps)
+    run.change_problem(dip_after(change))
+  }
+
+  expect run.best_cost() == 0.0
+}
+
+// The run after it's saved and loaded, as JSON or as bytes.
+fn reloaded(run: Run<Ring>, is_json: Bool) -> Run<Ring> {
+  loaded = if is_json {
+    json.try_decode<Checkpoint<Int>>(json.encode(run.checkpoint()))
+  } else {
+    bytes.try_decode<Checkpoint<Int>>(bytes.encode(run.checkpoint()))
+  }
+
+  Run.resume(run.problem(), loaded else panic("a checkpoint reads back"))
+}
+
+test "a changed run gets out the same way through checkpoints" {
+  set_time_limit(120s)
+  var whole = Run.new(shallow_dip(), 0, random.new(1))
+  var paused = copy whole
+  for change in 1..=200 {
+    whole.advance(5000)
+    for _ in 0..5000 {
+      paused.advance(1)
+      step = paused.progress().steps
+      if step % 37 == 0 { paused = reloaded(paused, is_json: step % 2 == 1) }
+    }
+
+    whole.change_problem(dip_after(change))
+    paused.change_problem(dip_after(change))
+  }
+
+  expect json.encode(paused.checkpoint()) == json.encode(whole.checkpoint())
+  expect whole.best_cost() == 0.0
+}
+
+test "a changed run that gets out pays only for its moves, its changes and its new bests" {
+  var run = Run.new(Metered { ring: shallow_dip() }, 0, random.new(1), restless()), bests = 0
+  for step in 1..=5000 {
+    run.advance(1)
+    if run.progress().last_best_step == step { bests += 1 }
+    if step % 50 == 0 { run.change_problem(Metered { ring: dip_after(step / 50) }) }
+  }
+
+  expect run.best_cost() == 0.0 and Meter.full_cost.calls.size == 1 + 3 * 100 + bests
+  expect Meter.propose.calls.size == 5000 and Meter.delta.calls.size == 5000
+  expect Meter.apply.calls.size == run.progress().accepted
+}
+
 test "thousands of reheats stay finite, and carry on the same through checkpoints" {
   set_time_limit(120s)
   var whole = Run.new(shallow_dip(), 0, random.new(1), restless())
@@ -73,13 +150,7 @@ test "thousands of reheats stay finite, and carry on the same through checkpoint
     if step % 37 != 0 { continue }
 
     paused.advance(37)
-    loaded = if step % 2 == 0 {
-      json.try_decode<Checkpoint<Int>>(json.encode(paused.checkpoint()))
-    } else {
-      bytes.try_decode<Checkpoint<Int>>(bytes.encode(paused.checkpoint()))
-    }
-
-    paused = Run.resume(shallow_dip(), loaded else panic("a checkpoint reads back"))
+    paused = reloaded(paused, is_json: step % 2 == 0)
   }
 
   paused.advance(1_000_000 % 37)
