@@ -249,6 +249,33 @@ test "a run gets out of any dip, however high the hills are around it" (
   expect run.best_cost() == ring.costs.min()
 }
 
+// A change can be a new best, so this is long enough for a restless run to stall between two.
+type Wait = Int where 20 <= it <= 150
+
+// Each change gives every place on the dip's floor a new depth, and adds `drift` to all the costs.
+test "a run gets out of any dip, however its floor is changed on the way" (
+  hill_digits: Digits,
+  steps: Wait,
+  drift: i8,
+  unit_bits: i8,
+  seed: u8,
+) {
+  (hill, unit) = (10.0.powi(hill_digits), 2.0.powi(unit_bits))
+  var costs: List<F64> = [0.0, 1.0, 0.5, hill, -5.0, hill, 0.5, 1.0], depths = random.new(seed)
+  var run = Run.new(Ring { costs: costs.map(cost => cost * unit) }, 0, random.new(seed), restless())
+  while run.progress().phase == :calibrating { run.advance(1) }
+
+  var added = 0.0
+  while run.best() != 4 and run.progress().steps < 20_000 {
+    for place in [6, 7, 0, 1, 2] { costs[place] = depths.float() }
+    added += F64(drift)
+    run.change_problem(Ring { costs: costs.map(cost => (cost + added) * unit) })
+    run.advance(steps)
+  }
+
+  expect run.best() == 4
+}
+
 test "a run that was calibrated on rounding gets out once it meets a real move" {
   set_time_limit(120s)
   settings = Settings { reheating: Reheating { escalates: each(true, false) } }
