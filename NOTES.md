@@ -10,8 +10,8 @@ None.
 4. A run that I copy, or save and load, carries on exactly as the original would.
 5. A step that doesn't look like a new best never calls my full cost function, and never copies my state, except that a refining run copies its answer once to go back to it. No step asks for more than one move, or for its delta more than once.
 6. A run always gets to cool down before it's reheated, and one that has stalled is reheated.
-7. A run whose temperatures are calibrated, and that keeps falling back into the same dip, is reheated hotter, unless it's refining, which has its own rule. One whose temperatures I gave is never hotter than I said.
-8. Getting out of a dip calls none of my functions beyond what its steps call, and a run that's paused, or saved and loaded, at any point of it carries on exactly the same.
+7. A run whose temperatures are calibrated, and that keeps falling back into the same dip, is reheated hotter, unless it's refining, which has its own rule. Small changes of problem don't prevent that, within README.md's limits. One whose temperatures I gave is never hotter than I said.
+8. Getting out of a dip calls none of my functions beyond what its steps and changes call, and a run that's paused, or saved and loaded, at any point of it carries on exactly the same.
 9. Every reheat of a refining run starts from its answer, with the running cost at the answer's cost, however wrong my deltas are.
 10. A refining run is never hotter than temperatures that I gave, and its answer is never worse than its start.
 11. A run that's told to refine at the same step carries on exactly the same, wherever it's paused, copied, or saved and loaded.
@@ -31,7 +31,7 @@ None.
 - A run that's told to refine while it's calibrating goes back to its answer then, and not again as calibration ends. What it gains while calibrating doesn't count as a gain of its first cooling.
 - A refining run's stall is judged by its running cost before it goes back. A best that `resync` finds counts as a gain of the latest cooling.
 - At a change, the current state wins a tie with the start. Either one that replaces the answer is a new best at that step, which puts off a reheat, and isn't a gain of a refining run's cooling.
-- A change moves the costs of the last stall, for the rule for dips. Its best cost moves as the old answer's did, and its running cost as the answer's or the current state's did, whichever was nearer to it. If that overflows, the stall is forgotten.
+- A change's shift is measured from the running cost, so drift that it corrects counts too. The answer's part is how far the old answer's cost moved, even if that answer is then replaced.
 - After a fault, every `advance`, `resync`, `refine` and `change_problem` fails the same way and changes nothing, even in a resumed run. The step that met the fault is counted. If that step completes a stall, the run is still reheated, so a refining one ends at its answer.
 - A checkpoint isn't read if its temperature is outside 0 to its cooling's hot end, or isn't 0 after the cooling; if that cooling is hotter than the run's hot end, unless the run escalates and it's within the ceiling; if its factor is outside 0 to 1; if its range isn't the one that was given; if it has a mean of no samples; or if it counts more accepted moves, samples, ignored moves, reheats or cooling steps than its steps allow, or more ignored moves than its patience; or if it has counted 2^56 steps and hasn't ended. A number that's changed within those limits isn't noticed.
 - A checkpoint keeps its run's settings, so one from before `Reheating.escalates` can't turn that off.

@@ -98,7 +98,7 @@ The defaults suit a run of unknown length. If you know your budget, spend most o
 bench/main.stet places the parts of a circuit. With 1,024 parts, 100 million steps took about 4 seconds on one core.
 
 ## Getting out of a dip
-Calibration only sees the moves near the start, which may be far smaller than the hills around it. So **a run that stalls about where it last stalled is reheated ten times hotter than it last was.** "About where" is measured by the calibrated hot end. The two stalls' costs differ by no more than that, and the best cost has fallen by no more than a thousandth of it, which counts as polishing.
+Calibration only sees the moves near the start, which may be far smaller than the hills around it. So **a run that stalls about where it last stalled is reheated ten times hotter than it last was.** "About where" is measured by the calibrated hot end. The two stalls' costs differ by no more than that, and the best cost has fallen by no more than a thousandth of it, which counts as polishing. A change of problem loosens both tests, as its section says.
 
 - **How hot it gets.** The rule stops at 100 times the largest change in cost that the run has been offered, where 99% of such moves are accepted, or at the largest float. The run is reheated to that for as long as it keeps coming back. No reheat is cooler than the usual one.
 - **When it comes back down.** Every cooling still falls to the cold end. Once a stall is at another cost, better or worse, or the answer has really improved, the next reheat is the usual one.
@@ -143,7 +143,7 @@ So it helps most when the start is good, and the run is too short to rebuild it 
 - **Deltas that drift upward.** Going back drops the current state unseen, even if it's really better than the answer. Call `resync` before `refine`, and now and then after it.
 - **A huge state with very short coolings,** since each reheat copies it.
 
-A checkpoint from before runs could refine resumes as a run that isn't refining, and can be told to. An earlier release refuses any of this one's checkpoints as bytes. It reads them as JSON, but forgets the start, and if it can't refine, that a run was refining.
+A checkpoint from before runs could refine resumes as a run that isn't refining, and can be told to. An earlier release refuses any of this one's checkpoints as bytes. It reads them as JSON, but forgets what it has no place for: a change's shift (below), and in older releases the start, or that a run was refining.
 
 ## Changing the problem
 If a weight turns out to be wrong, hand the run a changed problem at any pause, as often as you like. With the school in demo/main.stet:
@@ -164,7 +164,10 @@ From then on the run uses the new problem, and every cost that it reports is by 
 
 **The temperatures aren't calibrated again, so costs on a very different scale need a new run.** The states aren't touched either, so keep what depends on the weights out of them. The `gap` in the first example would go stale if the grams changed, and make its deltas wrong.
 
-The rule for dips carries on across a change, by estimating what the last stall would now cost. If the run's dip is neither its answer nor where it is at the change, that can miss, and the next reheat is then the usual one.
+The rule for dips carries on across a change. Each change moves the running cost and the answer's cost, and the larger of those two amounts is its *shift*. **After any shift, the next stall is judged by its cost alone, and its margin is wider by the sum of the shifts since the last stall.** A better answer doesn't count then, since it may only be the same dip's new bottom. This has limits:
+- **It errs toward heat.** A run that's changed in every cooling may be reheated up to its ceiling though it isn't trapped. A round trip of 300 points whose cost was changed by 1% every 50,000 steps averaged 13.63, against 13.55 if it was left alone.
+- **It only sees those two states.** If a change moves neither, or moves the dip's bottom by more than that margin, the dip can be missed, and the next reheat is the usual one. If that keeps happening, give the temperatures.
+- **The run still has to stall.** A change that replaces the answer is a new best, so very frequent changes can put off every reheat.
 
 To change a saved run, resume it with its old problem first. Later checkpoints resume with the new one. **Earlier releases didn't save the start,** so if such a run had already beaten its start, a change is refused with `Refusal.start_unknown` until you hand that back:
 
@@ -221,7 +224,7 @@ For a checkpoint that has no start, they assume that you resume it with the prob
 **Temperatures**
 - The temperature is never negative, infinite or NaN, and is 0 while calibrating or settling. A cooling never goes above its hot end, and a geometric one never warms up.
 - A run keeps its settings, and is never hotter than the temperatures that you gave. No reheat is colder than the cold end.
-- If the rule for dips is on, a run that isn't refining and that stalls at exactly the cost and best cost of its last stall is reheated at least ten times hotter than it last was, or else at least to its ceiling. That isn't proved if the problem was changed between the two stalls. The ceiling's value, the margins for "about where" and that the rule is given the run's real costs are only tested.
+- If the rule for dips is on, a run that isn't refining and that stalls at exactly the cost and best cost of its last stall is reheated at least ten times hotter than it last was, or else at least to its ceiling. That holds even if the problem was changed between the two stalls. The ceiling's value, the margins for "about where" and that the rule is given the run's real costs are only tested.
 - Calibration can't turn down worse moves for good. Each one counts toward its end, and only an improvement can set that count back.
 - Only `refine` cuts a cooling short, and each step brings it nearer to its end. A run is reheated exactly when it has settled with no new best for as long as its patience. A change that replaces the answer counts as a new best, so frequent changes can put off every reheat.
 
@@ -236,8 +239,7 @@ For a checkpoint that has no start, they assume that you resume it with the prob
 - That a trapped run gets out, in any unit of cost, and then returns to the usual heat (tests/trapped.tests, thermostat.tests).
 - That a refining run's first cooling stays at the cold end, and starts there after calibration; which heat it picks at each stall; and that a reheat's going back uses no random number (tests/refining.tests, thermostat.tests, tests/model.tests).
 - That ordinary steps don't copy the state, even in a refining run, and that a long `advance` makes no calls beyond those of its steps.
-- That a trapped run still gets out if it's changed in every cooling, but only for changes that add the same amount to every cost (tests/changing.tests). Other changes can keep it trapped, which is a bug (REVIEWS.md).
-- How a change moves the costs of the last stall (thermostat.tests).
+- That a trapped run still gets out if it's changed a little in every cooling, and how a change widens the margin for a dip (tests/trapped.tests, thermostat.tests).
 - That a run that's never changed takes the steps that it did in earlier releases.
 - That checkpoints read back, including those that earlier releases wrote.
 - That a run follows each of its settings, and that `progress()` agrees with a plain annealer at every step (tests/model.tests).

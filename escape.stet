@@ -14,6 +14,7 @@ pub type Escape {
   // any such move, so more heat would only waste steps.
   pub readonly ceiling: Magnitude = 0.0,
   pub readonly last_stall: Standing? = none,
+  shift: Magnitude = 0.0,  // How far changes of problem have moved the costs since then.
 }
 
 pub Escape is Json, Bytes
@@ -29,37 +30,22 @@ pub fn Escape.observe(edit self, delta: F64) {
 // Takes note of a stall, and returns whether the run has come back to where it last stalled. Costs
 // are compared by the calibrated hot end, so neither their unit nor a fixed amount matters. A run
 // can end in any hollow of a rough dip, so that margin is wide. It's narrow for a better answer,
-// since a run that's still finding those is getting somewhere, unless it's only polishing.
+// since a run that's still finding those is getting somewhere, unless it's only polishing. After
+// a change, a better answer shows nothing, since it may only be the same dip's new bottom.
 pub fn Escape.has_come_back(edit self, now: Standing, scale: Temperature) -> Bool {
   claim if old @last_stall == now { result }
 
+  shift = replace(edit @shift, 0.0)
   last = replace(edit @last_stall, now) else return false
-  (now.cost - last.cost).abs() <= scale and last.best_cost - now.best_cost <= scale / 1000.0
+  has_improved = shift == 0.0 and last.best_cost - now.best_cost > scale / 1000.0
+  (now.cost - last.cost).abs() <= scale + shift and not has_improved
 }
 
-// Carries the last stall over to a changed problem, given what the current state and the answer
-// cost before and after the change. To forget it would trap a run that's changed in every cooling.
-// The stall's state isn't kept, so it's taken to move with whichever of those was nearer in cost.
+// Takes note of a changed problem, given what the current state and the answer cost before and
+// after the change. The last stall's state isn't kept, so it may have moved as far as either did.
 pub fn Escape.recost(edit self, was: Standing, now: Standing) {
-  last = @last_stall else return
-  is_nearer_current = (last.cost - was.cost).abs() < (last.cost - was.best_cost).abs()
-  cost = if is_nearer_current {
-    moved(last.cost, was.cost, now.cost)
-  } else {
-    moved(last.cost, was.best_cost, now.best_cost)
-  }
-
-  best_cost = moved(last.best_cost, was.best_cost, now.best_cost)
-  @last_stall = if cost.is_finite() and best_cost.is_finite() {
-    Standing { cost, best_cost }
-  } else {
-    none
-  }
-}
-
-// The cost that's as far from `to` as this one is from `from`, with no rounding if they're equal.
-fn moved(cost: Cost, from: Cost, to: Cost) -> F64 {
-  if from == to { cost } else { to + (cost - from) }
+  moved = max((now.cost - was.cost).abs(), (now.best_cost - was.best_cost).abs())
+  @shift = min(@shift + moved, F64.max_value())
 }
 
 // The hot end to try after one that brought the run back. Coolings get longer, so a run only has a

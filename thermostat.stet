@@ -224,11 +224,12 @@ pub spec fn Thermostat.starts_cold_from(self, earlier: Thermostat) -> Bool {
     }
 }
 
-// It's the earlier thermostat, apart from the costs that it remembers.
+// It's the earlier thermostat, apart from what it notes of a changed problem.
 pub spec fn Thermostat.keeps_place_of(self, earlier: Thermostat) -> Bool {
   identical(@stage, earlier.stage)
     and @reheats == earlier.reheats
     and @escape.ceiling == earlier.escape.ceiling
+    and @escape.last_stall == earlier.escape.last_stall
     and identical(@stopgap, earlier.stopgap)
     and @is_refining() == earlier.is_refining()
 }

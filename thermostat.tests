@@ -319,44 +319,60 @@ fn Thermostat.is_trapped_at(edit self, cost: F64, best_cost: F64) -> Bool {
   @stall_at(cost, best_cost) > last
 }
 
-test "a dip at the answer moves with the answer, wherever the run is at the change" {
-  var heater = stalled_once(9.0, best_cost: 9.0)
-  was = Standing { cost: 50.0, best_cost: 9.0 }
-  heater.recost(was, Standing { cost: 700.0, best_cost: 30.0 }, best_cost: 30.0)
-  (cost, is_trapped) = each((30.0, true), (659.0, false))
-  expect heater.is_trapped_at(cost, best_cost: 30.0) == is_trapped
+// A change that adds these to the current state's cost and to the answer's.
+fn Thermostat.change_by(edit self, current: F64, answer: F64) {
+  now = Standing { cost: 50.0 + current, best_cost: 9.0 + answer }
+  @recost(Standing { cost: 50.0, best_cost: 9.0 }, now, now.best_cost)
 }
 
-test "a dip that the run is still in moves with the current state" {
+test "each change widens a dip by as much as it moved the current state or the answer" {
   var heater = stalled_once(50.0, best_cost: 9.0)
-  was = Standing { cost: 53.0, best_cost: 9.0 }
-  heater.recost(was, Standing { cost: 703.0, best_cost: 2.0 }, best_cost: 2.0)
-  (cost, is_trapped) = each((700.0, true), (50.0, false), (43.0, false))
-  expect heater.is_trapped_at(cost, best_cost: 2.0) == is_trapped
+  for (current, answer) in each<List<(F64, F64)>>(
+    [(5.0, 0.0)],
+    [(2.0, -5.0)],
+    [(3.0, 1.0), (-2.0, -1.0)],
+  ) {
+    heater.change_by(current, answer)
+  }
+
+  (gap, is_trapped) = each((0.0, true), (6.4, true), (6.5, false))
+  expect heater.is_trapped_at(50.0 + each(gap, -gap), best_cost: 9.0) == is_trapped
 }
 
-test "a better answer is getting somewhere, whether it comes before a change or at one" {
+test "a better answer isn't getting somewhere if a change has moved a cost" {
   var heater = stalled_once(50.0, best_cost: 9.0)
-  (old_answer, answer) = each((8.0, 30.0), (9.0, 29.0))
-  was = Standing { cost: 50.0, best_cost: old_answer }
-  heater.recost(was, Standing { cost: 50.0, best_cost: 30.0 }, best_cost: answer)
-  expect not heater.is_trapped_at(50.0, best_cost: answer)
+  (current, answer, is_trapped) = each((0.001, 0.0, true), (0.0, 0.001, true), (0.0, 0.0, false))
+  heater.change_by(current, answer)
+  expect heater.is_trapped_at(50.0, best_cost: 8.0) == is_trapped
 }
 
-test "a stall whose new cost would overflow is forgotten" {
-  var heater = stalled_once(F64.max_value(), best_cost: 0.0)
-  huge = Standing { cost: F64.max_value(), best_cost: F64.max_value() }
-  heater.recost(Standing { cost: 0.0, best_cost: 0.0 }, huge, huge.best_cost)
-  expect heater.escape.last_stall is none
+test "a change only counts at the next stall" {
+  var heater = stalled_once(50.0, best_cost: 9.0)
+  heater.change_by(5.0, 0.0)
+  expect heater.is_trapped_at(55.0, best_cost: 9.0)
+  (cost, best_cost) = each((56.5, 9.0), (55.0, 8.0))
+  expect not heater.is_trapped_at(cost, best_cost)
 }
 
-test "a change that leaves the costs as they were leaves the last stall exactly" (
+test "changes that move a cost further than a float can hold leave a finite margin" {
+  var heater = stalled_once(0.0, best_cost: 0.0)
+  (low, high) = (-F64.max_value(), F64.max_value())
+  heater.recost(
+    Standing { cost: low, best_cost: low },
+    Standing { cost: high, best_cost: high },
+    high,
+  )
+  expect heater.is_trapped_at(high, best_cost: high)
+}
+
+test "a change that leaves the costs as they were leaves the rule for dips exactly" (
   stall: Standing,
   standing: Standing,
 ) {
   var heater = stalled_once(stall.cost, stall.best_cost)
+  was = copy heater.escape
   heater.recost(standing, standing, standing.best_cost)
-  expect heater.escape.last_stall == stall
+  expect heater.escape == was and heater.escape.last_stall == stall
 }
 
 test "a refining run's gain counts from just after a change" {

@@ -63,6 +63,7 @@ data Plain {
   late_gains: List<F64> = [],     // The improvements that were made after a cooling had ended.
   offers: List<F64> = [],         // The size of every move that was proposed.
   stalls: List<(F64, F64)> = [],  // The cost and the best cost at each reheat.
+  shifts: List<F64> = [],         // How far each change since the last reheat moved a cost.
   began_at: F64 = given.hot,      // The last cooling's first temperature.
   reheats: Int = 0,
   cycle: List<Bool> = [],  // For each step since the last cooling began, whether it found a best.
@@ -98,6 +99,10 @@ fn Plain.temperature(self) -> F64 {
 fn Plain.is_trapped(self) -> Bool {
   [(cost_before, best_before), (cost, best)] = @stalls.last_items(2) else return false
   first = @ends().0
+  if @shifts.any(shift => shift != 0.0) {
+    return (cost - cost_before).abs() <= first + @shifts.sum()
+  }
+
   cost_before - first <= cost <= cost_before + first and best >= best_before - 0.001 * first
 }
 
@@ -131,6 +136,7 @@ fn Plain.begin_cooling(edit self, temperature: F64) {
 fn Plain.reheat(edit self) {
   @stalls.push((@ring.costs[@place], @ring.costs[@best]))
   @begin_cooling(if @is_refining { @refining_heat() } else { @ordinary_heat() })
+  @shifts.clear()
   @reheats += 1
   @stretches += 1
   if @is_refining { @place = @best }
@@ -147,12 +153,8 @@ fn Plain.refine(edit self) {
 
 // It has taken this many steps, and started at place 0.
 fn Plain.change(edit self, ring: Ring, steps: Int) {
-  if @stalls.pop() is some((cost, best_cost)) {
-    nearest = [@best, @place].min_by(place => (@ring.costs[place] - cost).abs()) else panic("two")
-    rise = ring.costs[nearest] - @ring.costs[nearest]
-    @stalls.push((cost + rise, best_cost + ring.costs[@best] - @ring.costs[@best]))
-  }
-
+  moved = [@best, @place].map(place => (ring.costs[place] - @ring.costs[place]).abs())
+  @shifts.push(moved.sorted()[1])
   @ring = ring
   for place in [@place, 0] {
     if ring.costs[place] < ring.costs[@best] {
