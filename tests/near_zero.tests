@@ -1,0 +1,87 @@
+// Runs whose cost is too near 0 to show how large their rounding is.
+import anneal { Problem, Reheating, Run, Settings }
+import random { Rng }
+import ../problems { Meter, Metered, Ring, Ripple, brisk }
+
+fn from_zero(ring: Ring) -> Ring { Ring { costs: ring.costs.map(cost => cost - ring.costs[0]) } }
+
+test "a run that was calibrated on rounding at a cost of 0 gets out once it meets a real move" {
+  set_time_limit(120s)
+  problem = Ripple { ring: from_zero(Ripple {}.ring) }
+  settings = Settings { reheating: Reheating { escalates: each(true, false) } }
+  var freed = 0
+  for seed in 1..=20 {
+    var run = Run.new(problem, 0, random.new(seed), settings)
+
+    // The fourth place is the lowest, so the rest of the ten million steps couldn't change it.
+    while run.best() != 3 and run.progress().steps < 10_000_000 { run.advance(10_000) }
+    if run.best() == 3 { freed += 1 }
+  }
+
+  expect freed >= 15
+}
+
+test "warming up pays only for its moves, and for the new best" {
+  ring = from_zero(Ring { costs: [0.3, 0.1 + 0.2, 1.3, -0.7, 1.3, 0.1 + 0.2] })
+  var run = Run.new(Metered { ring }, 0, random.new(1), brisk())
+  run.advance(1000)
+  expect run.best() == 3 and Meter.full_cost.calls.size == 2
+  expect Meter.propose.calls.size == 1000 and Meter.delta.calls.size == 1000
+  expect Meter.apply.calls.size == run.progress().accepted
+}
+
+// A round trip, whose cost is its length less a fixed amount.
+data Trip { points: List<(F64, F64)>, less: F64 = 0.0 }
+
+fn Trip.leg(self, from: Int, to: Int) -> F64 {
+  (across, up) = (@points[from].0 - @points[to].0, @points[from].1 - @points[to].1)
+  (across * across + up * up).sqrt()
+}
+
+Trip is Problem {
+  State = List<Int>
+  Move = (Int, Int)  // The first and last positions of a stretch to reverse.
+
+  fn cost(self, order: List<Int>) -> F64 {
+    var length = 0.0
+    for at, point in order { length += @leg(point, order[(at + 1) % order.size]) }
+    length - @less
+  }
+
+  fn propose(self, order: List<Int>, edit rng: Rng) -> (Int, Int)? {
+    (one, other) = (1 + rng.below(order.size - 1), 1 + rng.below(order.size - 1))
+    (min(one, other), max(one, other))
+  }
+
+  // For a stretch of one point, this is only rounding.
+  fn delta(self, order: List<Int>, ends: (Int, Int)) -> F64 {
+    (first, last) = (order[ends.0], order[ends.1])
+    (before, after) = (order[ends.0 - 1], order[(ends.1 + 1) % order.size])
+    @leg(before, last) + @leg(first, after) - @leg(before, first) - @leg(last, after)
+  }
+
+  fn apply(self, edit order: List<Int>, take ends: (Int, Int)) {
+    order[ends.0..ends.1 + 1].reverse()
+  }
+}
+
+fn Trip.by_nearest_neighbor(self) -> List<Int> {
+  var order: List<Int> = [0], left = List.filled_by(@points.size - 1, at => at + 1)
+  while left.find_min_by(point => @leg(order[order.size - 1], point)) is some(nearest) {
+    order.push(left.remove(nearest))
+  }
+
+  order
+}
+
+test "a refining run warms up on a round trip whose cost is counted from its start" {
+  set_time_limit(120s)
+  seed = each(1..=20)
+  var rng = random.new(seed + 1000)
+  trip = Trip { points: List.filled_by(300, _ => (rng.float(), rng.float())) }
+  start = trip.by_nearest_neighbor()
+  var run = Run.new(Trip { ..trip, less: trip.cost(start) }, start, random.new(seed))
+  run.refine()
+  while run.progress().temperature <= 0.001 and run.progress().steps < 1_000_000 { run.advance(1) }
+  expect run.progress().temperature > 0.001
+}
