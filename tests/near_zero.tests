@@ -1,7 +1,7 @@
 // Runs whose cost is too near 0 to show how large their rounding is.
-import anneal { Problem, Reheating, Run, Settings }
+import anneal { Calibration, Problem, Reheating, Run, Settings }
 import random { Rng }
-import ../problems { Meter, Metered, Ring, Ripple, brisk }
+import ../problems { Meter, Metered, Ring, Ripple, brisk, two_valleys }
 
 fn from_zero(ring: Ring) -> Ring { Ring { costs: ring.costs.map(cost => cost - ring.costs[0]) } }
 
@@ -84,4 +84,68 @@ test "a refining run warms up on a round trip whose cost is counted from its sta
   run.refine()
   while run.progress().temperature <= 0.001 and run.progress().steps < 1_000_000 { run.advance(1) }
   expect run.progress().temperature > 0.001
+}
+
+type Tenths = Int where 1 <= it <= 9
+type Epsilons = Int where 1 <= it <= 8
+type Samples = Int where 1 <= it <= 20
+
+// A ring on which some moves stay put, with a delta that should be 0 and is off by `error`.
+data Shaky { ring: Ring, idle_tenths: Tenths, error: F64 }
+
+Shaky is Problem {
+  State = Int
+  Move = (Int, F64)  // The next place, and the move's delta.
+
+  fn cost(self, place: Int) -> F64 { @ring.cost(place) }
+
+  fn propose(self, place: Int, edit rng: Rng) -> (Int, F64)? {
+    if rng.below(10) < @idle_tenths { return (place, @error * F64(2 * rng.below(2) - 1)) }
+    next = try @ring.propose(place, edit rng)
+    (next, @ring.delta(place, next))
+  }
+
+  fn delta(self, _place: Int, move: (Int, F64)) -> F64 { move.1 }
+  fn apply(self, edit place: Int, take move: (Int, F64)) { place = move.0 }
+}
+
+// Every real move is at least one unit, and the start costs 0, or a little more or less.
+test "rounding never keeps a run colder than its real moves call for, whatever its cost" (
+  idle_tenths: Tenths,
+  error: Epsilons,
+  start_cost: i8,
+  unit_bits: i8,
+  samples: Samples,
+  escalates: Bool,
+  is_refining: Bool,
+  seed: u8,
+) {
+  unit = 2.0.powi(unit_bits)
+  heights = two_valleys().costs.map(cost => cost - 2.0 + F64(start_cost) / 4096.0)
+  ring = Ring { costs: heights.map(height => height * unit) }
+  problem = Shaky { ring, idle_tenths, error: F64(error) * F64.epsilon() * unit }
+  calibration = Calibration { samples }
+  var run = Run.new(problem, 0, random.new(seed), Settings {
+    temperatures: :calibrated(calibration),
+    cooling_steps: 200,
+    reheating: Reheating { patience: 20, stretch: 1, escalates },
+  })
+
+  if is_refining { run.refine() }
+  while run.progress().phase == :calibrating { run.advance(1) }
+
+  // If calibration met no real move, the run can't know better until it's reheated.
+  coldest = unit / -calibration.cold_acceptance.ln()
+  was_real = run.progress().temperature >= coldest
+  for reheats in 1..=5 {
+    while run.progress().reheats < reheats {
+      if was_real and run.progress().phase == :cooling {
+        expect run.progress().temperature >= 0.999 * coldest
+      }
+
+      run.advance(1)
+    }
+
+    expect run.progress().temperature >= coldest
+  }
 }
