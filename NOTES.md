@@ -11,21 +11,22 @@ None.
 5. A step that doesn't look like a new best never calls my full cost function, and never copies my state, except that a refining run copies its answer once to go back to it. No step asks for more than one move, or for its delta more than once.
 6. A run always gets to cool down before it's reheated, and one that has stalled is reheated.
 7. A run whose temperatures are calibrated, and that keeps falling back into the same dip, is reheated hotter, unless it's refining, which has its own rule. Small changes of problem don't prevent that, within README.md's limits. One whose temperatures I gave is never hotter than I said.
-8. Getting out of a dip calls none of my functions beyond what its steps and changes call, and a run that's paused, or saved and loaded, at any point of it carries on exactly the same.
+8. Getting out of a dip, or warming up, calls none of my functions beyond what its steps and changes call, and a run that's paused, or saved and loaded, at any point of it carries on exactly the same.
 9. Every reheat of a refining run starts from its answer, with the running cost at the answer's cost, however wrong my deltas are.
 10. A refining run is never hotter than temperatures that I gave, and its answer is never worse than its start.
 11. A run that's told to refine at the same step carries on exactly the same, wherever it's paused, copied, or saved and loaded.
 12. Going back to the answer calls none of my functions and uses no random number, and isn't an accepted move or a new best.
 13. A run that's changed at the same step carries on exactly the same, wherever it's paused, copied, or saved and loaded.
 14. A change isn't a step, and calls only the full cost function. One that's refused, or comes after a fault, changes nothing.
-15. A run that I never change is step for step what it was before runs could be changed, and its steps are as fast.
+15. A run that I never change is step for step what it was before runs could be changed, unless it's offered a change in cost that isn't 0 and is under 1e-12 of another. Its steps are as fast.
 16. If a checkpoint has its start, the run that resumes from it reports that start's real cost, and its answer is no worse, whatever problem I resume it with.
 
 ## Other rules
 - A state that only ties with the best doesn't replace it.
 - A false alarm corrects the running cost, and doesn't count as progress toward putting off a reheat.
 - Calibration ignores forbidden moves, and changes of at most 16 epsilons (about 4e-15) of the cost, which it takes to be rounding. Once it has ignored `Calibration.patience` worse moves of that size, with no sample or improvement among them, it measures every change. A run whose moves are all forbidden or change nothing stays in the calibrating phase.
-- A run's temperatures count as coming from rounding once its calibration has run out of patience, even if some of its samples were real. A checkpoint from before that was recorded counts if its hot end was made for a move that's rounding at the cost where it next stalls.
+- A change of at most 16 epsilons of the largest one so far is rounding too. It doesn't lower the cold end, and as a sample it's counted but not measured. A move that shows the smallest sample to be rounding stands in for all the samples before it. The largest change is kept through a change of problem, and leaves out any that was rounding at its own cost.
+- A run's temperatures count as coming from rounding once its calibration has run out of patience, even if some of its samples were real, or once it stalls with a hot end that was made for a move that's rounding beside the largest. A checkpoint from before that was recorded also counts if its hot end was made for a move that's rounding at the cost where it next stalls.
 - A move that would overflow the running cost is forbidden if it goes upward, and is a fault if it goes downward.
 - A reheat never starts below the cold end.
 - A run that's told to refine while it's calibrating goes back to its answer then, and not again as calibration ends. What it gains while calibrating doesn't count as a gain of its first cooling.

@@ -78,6 +78,8 @@ A move that's no worse is always accepted, and a worse one with a chance of e^(-
 
 If calibration meets only moves that look like rounding, it ends up measuring those, and the temperatures are tiny. Whenever such a run has met a real move that's too large for its hot end, the next reheat raises the hot end to give that move the `hot_acceptance`, and starts there. The cold end stays. That doesn't depend on `escalates`, and applies to checkpoints from earlier releases too.
 
+**A change is taken to be rounding if it's no more than about 4e-15 of the cost, or of the largest change that the run has been offered.** The second test lets your cost start at 0, or pass near it. A sample that it shows to be rounding counts toward the end of calibration, but sets neither end of the range. If every sample turns out to have been rounding, the hot end is raised as above. Limits says what the rule gets wrong.
+
 | Setting | Default | Meaning |
 |-|-|-|
 | `temperatures` | `:calibrated(Calibration {})` | Or `:given(TemperatureRange { hot, cold })`, which skips calibration |
@@ -182,7 +184,9 @@ run.change_problem(new_school)
 ## Limits
 - **Drift isn't corrected for you,** on a timer or at a reheat, unless the run is refining. The running cost is a sum of deltas, and once it has drifted upward it can hide a new best. Even exact deltas drift if your costs span more than about 12 digits. Call `resync` now and then if yours do, or if your deltas are only estimates.
 - **A false alarm calls the full cost function.** That's a step that looks like a new best and isn't one. Rounding alone can raise one each time that a run returns to its best, which is rare on a large problem, but was 5% of the steps on one with two states. Exact deltas raise none if your costs are whole numbers below 2^53.
-- **A change of up to about 4e-15 of the cost is taken to be rounding,** even if it's exact, and no setting alters that. Such changes aren't annealed if there are larger ones too, so leave a huge fixed amount out of your cost.
+- **A real change can be taken for rounding,** if it's up to about 4e-15 of the cost or of the largest change so far, and no setting alters that. Such changes aren't annealed if there are larger ones too. So leave a huge fixed amount out of your cost, and forbid a move with infinity, and not with a penalty such as 1e18. If you need changes that far apart, give the temperatures.
+- **Rounding can be taken for a real change** if it's larger than that. It can be, near a cost of 0, if your deltas are worked out from numbers that are more than about 16 times your largest change. The cold end is then far too cold, so a refining run is slow to warm up. Work out each delta from just the terms that the move changes, or give the temperatures.
+- **A cold end is never raised,** even if a later move shows that it came from rounding. So if an earlier release saved a refining run that hasn't warmed up, start a new one from its answer.
 - **A checkpoint is trusted.** It has no checksum, and doesn't say which problem it's for, so keep it where it can't be damaged. `resume` confirms only the costs of the saved answer and the saved start, with one call of the full cost function for each. So resume with the problem that the run had, and then call `change_problem`.
 - **Another problem goes unnoticed if it gives those two states the same costs.** The answer is still no worse than the start, but the run keeps its old running cost, which can hide a new best until you call `resync`. If a checkpoint is from a release that didn't save the start, only its answer is confirmed. With another problem, its `start_cost` may then be wrong, and its answer worse than your start.
 
@@ -235,11 +239,11 @@ For a checkpoint that has no start, they assume that you resume it with the prob
 - A checkpoint, as it's read. One with an impossible temperature, factor or count isn't read, and `resume` confirms its answer, and its start if it has one. It's proved that a run never has such a temperature, or a count that's above its steps.
 
 ## What's only tested
-- The chance of accepting a worse move, the calibrated temperatures, what calibration takes to be rounding, that a run outgrows temperatures that came from rounding, the shapes of the schedules, and a reheat's heat and length.
+- The chance of accepting a worse move, the calibrated temperatures, what calibration takes to be rounding, that a run outgrows temperatures that came from rounding, even at a cost of 0 (tests/near_zero.tests), the shapes of the schedules, and a reheat's heat and length.
 - That a trapped run gets out, in any unit of cost, and then returns to the usual heat (tests/trapped.tests, thermostat.tests).
 - That a refining run's first cooling stays at the cold end, and starts there after calibration; which heat it picks at each stall; and that a reheat's going back uses no random number (tests/refining.tests, thermostat.tests, tests/model.tests).
 - That ordinary steps don't copy the state, even in a refining run, and that a long `advance` makes no calls beyond those of its steps.
 - That a trapped run still gets out if it's changed a little in every cooling, and how a change widens the margin for a dip (tests/trapped.tests, thermostat.tests).
-- That a run that's never changed takes the steps that it did in earlier releases.
+- That a run that's never changed takes the steps that it did in earlier releases, unless it's offered a change that's rounding beside another.
 - That checkpoints read back, including those that earlier releases wrote.
 - That a run follows each of its settings, and that `progress()` agrees with a plain annealer at every step (tests/model.tests).

@@ -35,8 +35,9 @@ pub Sampler is Json, Bytes
 pub fn Sampler.new(calibration: Calibration) -> Sampler { Sampler { calibration } }
 
 // Records a move that was proposed from a state of this cost. An improvement counts by its size,
-// as the move back would, since a poor start may have no worse moves at all.
-pub fn Sampler.add(edit self, delta: F64, cost: F64) {
+// as the move back would, since a poor start may have no worse moves at all. `largest` is the size
+// of the largest real move so far, including this one.
+pub fn Sampler.add(edit self, delta: F64, cost: F64, largest: F64) {
   if delta == 0.0 { return }
 
   // If moves that look like rounding are all that a run has, they need a temperature too.
@@ -48,8 +49,16 @@ pub fn Sampler.add(edit self, delta: F64, cost: F64) {
 
   size = delta.abs()
   @count += 1
-  @mean += (size - @mean) / F64(@count)  // A plain sum could overflow.
-  @smallest = min(@smallest, size)
+  if is_rounding_noise(size, largest) { return }
+
+  if is_rounding_noise(@smallest, largest) {
+    // This move shows that earlier samples were rounding, so it takes their place.
+    @mean = size
+    @smallest = size
+  } else {
+    @mean += (size - @mean) / F64(@count)  // A plain sum could overflow.
+    @smallest = min(@smallest, size)
+  }
 }
 
 // Whether it has run out of patience, and so measures rounding too.
@@ -72,8 +81,8 @@ pub spec fn Sampler.refusals_left(self) -> Int {
 // Takes note of a move that was proposed after a cooling had ended. If it's a small improvement,
 // the range wasn't cold enough for it. That happens when moves near the start are far larger than
 // those near a good answer.
-pub fn Calibration.extend(self, edit range: TemperatureRange, delta: F64, cost: F64) {
-  if delta >= 0.0 or is_rounding_noise(delta, cost) { return }
+pub fn Calibration.extend(self, edit range: TemperatureRange, delta: F64, cost: F64, largest: F64) {
+  if delta >= 0.0 or is_rounding_noise(delta, cost) or is_rounding_noise(delta, largest) { return }
   range.cold = min(range.cold, temperature_for(-delta, @cold_acceptance))
 }
 
@@ -82,7 +91,7 @@ pub fn Calibration.extend(self, edit range: TemperatureRange, delta: F64, cost: 
 pub type Stopgap {
   // It's set as calibration ends, so it's none in a checkpoint from before it was recorded.
   pub is_in_use: Bool? = none,
-  largest_real: Magnitude = 0.0,
+  pub readonly largest_real: Magnitude = 0.0,
 }
 
 pub Stopgap is Json, Bytes
@@ -106,8 +115,11 @@ pub fn Stopgap.raise(
   edit range: TemperatureRange,
   cost: F64,
 ) -> Bool {
-  // An old checkpoint is judged by the size of move that its hot end was made for.
-  is_in_use = @is_in_use else is_rounding_noise(range.hot * calibration.hot_acceptance.ln(), cost)
+  // Calibration can mistake rounding for real moves, and an old checkpoint doesn't say what it
+  // measured. Both are judged by the size of move that the hot end was made for.
+  made_for = range.hot * calibration.hot_acceptance.ln()
+  is_in_use = (@is_in_use else is_rounding_noise(made_for, cost))
+    or is_rounding_noise(made_for, @largest_real)
   @is_in_use = is_in_use
 
   needed = temperature_for(@largest_real, calibration.hot_acceptance)
@@ -118,9 +130,10 @@ pub fn Stopgap.raise(
 }
 
 // A move that changes nothing often has a delta such as 1e-16. To take that as the smallest size
-// would spend most of the cooling on temperatures at which nothing happens.
-fn is_rounding_noise(delta: F64, cost: F64) -> Bool {
-  delta.abs() <= cost.abs() * (16.0 * F64.epsilon())
+// would spend most of the cooling on temperatures at which nothing happens. `scale` is the size of
+// the numbers that were rounded. The cost shows that, unless it's near 0, and so does a real move.
+fn is_rounding_noise(delta: F64, scale: F64) -> Bool {
+  delta.abs() <= scale.abs() * (16.0 * F64.epsilon())
 }
 
 const smallest_positive_float = 5e-324

@@ -1,6 +1,10 @@
 fn range_of(deltas: [F64], calibration: Calibration, cost: F64 = 0.0) -> TemperatureRange? {
-  var sampler = Sampler.new(calibration)
-  for delta in deltas { sampler.add(delta, cost) }
+  var sampler = Sampler.new(calibration), stopgap = Stopgap.new()
+  for delta in deltas {
+    stopgap.observe(delta, cost)
+    sampler.add(delta, cost, stopgap.largest_real)
+  }
+
   sampler.range()
 }
 
@@ -13,7 +17,7 @@ test "the mean move and the smallest move get the chances that were asked for" {
 
 test "a lowered cold end gives its move the chance that was asked for" {
   var range = TemperatureRange { hot: 100.0, cold: 10.0 }
-  Calibration { cold_acceptance: 0.01 }.extend(edit range, -2.0, cost: 0.0)
+  Calibration { cold_acceptance: 0.01 }.extend(edit range, -2.0, cost: 0.0, largest: 2.0)
   expect range.hot == 100.0 and ((-2.0 / range.cold).exp() - 0.01).abs() < 1e-12
 }
 
@@ -49,10 +53,28 @@ test "rounding is a change of up to 16 epsilons of the cost, and no more" {
   // The same goes for an improvement that's made while settling.
   hottest = TemperatureRange { hot: F64.max_value(), cold: F64.max_value() }
   var range = copy hottest
-  calibration.extend(edit range, -limit.abs(), cost)
+  calibration.extend(edit range, -limit.abs(), cost, largest: 0.0)
   expect range == hottest
-  calibration.extend(edit range, -just_over.abs(), cost)
+  calibration.extend(edit range, -just_over.abs(), cost, largest: 0.0)
   expect range.cold < just_over.abs()
+}
+
+test "at a cost of 0, rounding is up to 16 epsilons of the largest move, whichever comes first" {
+  largest = each(1.0, 2.0.powi(500), 2.0.powi(-500))
+  limit = 16.0 * F64.epsilon() * largest
+  just_over = limit * (1.0 + F64.epsilon())
+  calibration = Calibration { samples: 2 }
+  real = range_of([largest, largest], calibration) else panic("there are enough samples")
+  expect range_of([limit, largest], calibration) == real
+  expect range_of([largest, -limit], calibration) == real
+  expect range_of(each([just_over, largest], [largest, just_over]), calibration) is some(wide)
+    and wide.cold < just_over
+
+  var range = copy real
+  calibration.extend(edit range, -limit, cost: 0.0, largest)
+  expect range == real
+  calibration.extend(edit range, -just_over, cost: 0.0, largest)
+  expect range.cold < just_over
 }
 
 test "moves of any finite size give a range" {

@@ -125,10 +125,10 @@ pub fn Thermostat.observe(edit self, delta: F64, cost: F64) {
   @escape.observe(delta)
   @stopgap.observe(delta, cost)
   match edit @stage {
-    :sampling(sampler) => sampler.add(delta, cost)
+    :sampling(sampler) => sampler.add(delta, cost, @stopgap.largest_real)
     :annealing(range, cooling) => if cooling.is_done()
         and @settings.temperatures is :calibrated(calibration) {
-      calibration.extend(edit range, delta, cost)
+      calibration.extend(edit range, delta, cost, @stopgap.largest_real)
     }
   }
 }

@@ -202,6 +202,17 @@ test "only a real move raises a hot end, and only one that came from rounding" {
   expect hot_ends([tiny, 1.0, 1000.0]) == [hot, hot / 2.0, hot / 2.0, hot / 2.0]
 }
 
+test "a hot end is raised once a move shows it to be rounding, and by each larger move after that" {
+  var heater = hasty(:calibrated(Calibration { samples: 1 }), escalates: false)
+  heater.observe(16.0 * F64.epsilon(), cost: 0.0)
+  _ = heater.tick(steps_since_best: 1, unmoved)
+  first = heater.temperature()
+  for (largest, heat) in [(0.99, first / 2.0), (1.01, 1.01 / 2.0.ln()), (5.0, 5.0 / 2.0.ln())] {
+    heater.observe(largest, cost: 0.0)
+    expect heater.stall_at(0.0, 0.0) == heat
+  }
+}
+
 test "refining holds the cold end for as long as a first cooling, wherever it begins" {
   var heater = thermostat(Reheating { patience: 2 })
   for step in 1..=each(0..12) { _ = heater.tick(steps_since_best: step, unmoved) }

@@ -1,13 +1,13 @@
 // Runs whose cost is too near 0 to show how large their rounding is.
-import anneal { Calibration, Problem, Reheating, Run, Settings }
+import anneal { Calibration, Checkpoint, Problem, Reheating, Run, Settings }
+import bytes
+import json
 import random { Rng }
 import ../problems { Meter, Metered, Ring, Ripple, brisk, two_valleys }
 
-fn from_zero(ring: Ring) -> Ring { Ring { costs: ring.costs.map(cost => cost - ring.costs[0]) } }
-
 test "a run that was calibrated on rounding at a cost of 0 gets out once it meets a real move" {
   set_time_limit(120s)
-  problem = Ripple { ring: from_zero(Ripple {}.ring) }
+  problem = Ripple { ring: Ring { costs: Ripple {}.ring.costs.map(cost => cost - 0.3) } }
   settings = Settings { reheating: Reheating { escalates: each(true, false) } }
   var freed = 0
   for seed in 1..=20 {
@@ -22,12 +22,28 @@ test "a run that was calibrated on rounding at a cost of 0 gets out once it meet
 }
 
 test "warming up pays only for its moves, and for the new best" {
-  ring = from_zero(Ring { costs: [0.3, 0.1 + 0.2, 1.3, -0.7, 1.3, 0.1 + 0.2] })
+  // These costs add up exactly, so there's no false alarm to pay for.
+  ring = Ring { costs: [0.0, F64.epsilon(), 1.0, -1.0, 1.0, F64.epsilon()] }
   var run = Run.new(Metered { ring }, 0, random.new(1), brisk())
   run.advance(1000)
   expect run.best() == 3 and Meter.full_cost.calls.size == 2
   expect Meter.propose.calls.size == 1000 and Meter.delta.calls.size == 1000
   expect Meter.apply.calls.size == run.progress().accepted
+}
+
+test "a run warms up the same way through checkpoints" {
+  ring = Ring { costs: [0.0, F64.epsilon(), 1.0, -1.0, 1.0, each(F64.epsilon(), 1.0)] }
+  var whole = Run.new(ring, 0, random.new(each(1..=5)), brisk())
+  var paused = copy whole
+  whole.advance(1000)
+  for _ in 0..1000 {
+    paused.advance(1)
+    from_text = json.decode<Checkpoint<Int>>(json.encode(paused.checkpoint()))
+    from_data = bytes.try_decode<Checkpoint<Int>>(bytes.encode(from_text)) else panic("it's read")
+    paused = Run.resume(ring, from_data)
+  }
+
+  expect json.encode(paused.checkpoint()) == json.encode(whole.checkpoint()) and whole.best() == 3
 }
 
 // A round trip, whose cost is its length less a fixed amount.
