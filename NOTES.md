@@ -10,7 +10,7 @@ None.
 4. A run that I copy, or save and load, carries on exactly as the original would.
 5. A step that doesn't look like a new best never calls my full cost function, and never copies my state, except that a refining run copies its answer once to go back to it. No step asks for more than one move, or for its delta more than once.
 6. A run always gets to cool down before it's reheated, and one that has stalled is reheated.
-7. A run whose temperatures are calibrated, and that keeps falling back into the same dip, is reheated hotter, unless it's refining, which has its own rule. Small changes of problem don't prevent that, within README.md's limits. One whose temperatures I gave is never hotter than I said.
+7. A run whose temperatures are calibrated, and that stalls within README.md's margins of its last stall, is reheated hotter, up to its ceiling, unless the rule for dips is off or it's refining, which has its own rule. A change of problem only widens those margins. A large problem's stalls in one dip can fall outside them. A run whose temperatures I gave is never hotter than I said.
 8. Getting out of a dip, or warming up, calls none of my functions beyond what its steps and changes call, and a run that's paused, or saved and loaded, at any point of it carries on exactly the same.
 9. Every reheat of a refining run starts from its answer, with the running cost at the answer's cost, however wrong my deltas are.
 10. A refining run is never hotter than temperatures that I gave, and its answer is never worse than its start.

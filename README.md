@@ -104,7 +104,8 @@ Calibration only sees the moves near the start, which may be far smaller than th
 
 - **How hot it gets.** The rule stops at 100 times the largest change in cost that the run has been offered, where 99% of such moves are accepted, or at the largest float. The run is reheated to that for as long as it keeps coming back. No reheat is cooler than the usual one.
 - **When it comes back down.** Every cooling still falls to the cold end. Once a stall is at another cost, better or worse, or the answer has really improved, the next reheat is the usual one.
-- **What it can't free.** It never makes a forbidden move, and is unlikely to cross a hill that's hundreds of moves wide. It doesn't notice a run that wanders among dips of different costs, or one whose running cost drifts by more than the hot end between stalls. And each tenfold rise takes a whole cooling, so a short run may end first. Give the temperatures for those, or for the last, a `stretch` of 1.
+- **What it can't free.** It never makes a forbidden move, and is unlikely to cross a hill that's hundreds of moves wide. It doesn't notice a run that wanders among dips of different costs, or one whose running cost drifts by more than the hot end between stalls. And each tenfold rise takes a whole cooling, so a short run may end first. Give the temperatures for those, or for the last, if the problem is small, a `stretch` of 1.
+- **A large problem can stay trapped.** The margins come from the size of one move, and don't grow with the problem. With many numbers to tune, two stalls in the same dip often differ by more than that, so the run is seldom reheated hotter. In ten million steps, 19 of 20 runs left their first dip with 100 numbers, and only 5 did with 1,000. A `stretch` of 1 makes it worse, and then none did. **Give the temperatures,** with a hot end about as high as the hills. With `:given(TemperatureRange { hot: 10.0, cold: 0.01 })`, all 20 got out.
 - **What it costs.** A run at its optimum looks trapped too, and so does one whose gains are tiny beside its penalties. Part of each cooling then goes on heat that it doesn't need, and with a linear schedule that's most of it. A hot run also climbs penalties that it used to avoid, so a huge one can make its running cost drift (see Limits). The answer so far is never lost. `Reheating { escalates: false }` turns the rule off.
 - **Where it applies.** Only to calibrated temperatures, since those that you give are never exceeded. A refining run has its own rule, and only shares the ceiling. A checkpoint from an earlier release resumes with the rule on, and its second reheat from then is the first that can be hotter.
 
@@ -240,7 +241,7 @@ For a checkpoint that has no start, they assume that you resume it with the prob
 
 ## What's only tested
 - The chance of accepting a worse move, the calibrated temperatures, what calibration takes to be rounding, that a run outgrows temperatures that came from rounding, even at a cost of 0 (tests/near_zero.tests), the shapes of the schedules, and a reheat's heat and length.
-- That a trapped run gets out, in any unit of cost, and then returns to the usual heat (tests/trapped.tests, thermostat.tests).
+- That a trapped run of a small problem gets out, in any unit of cost, and then returns to the usual heat (tests/trapped.tests, thermostat.tests).
 - That a refining run's first cooling stays at the cold end, and starts there after calibration; which heat it picks at each stall; and that a reheat's going back uses no random number (tests/refining.tests, thermostat.tests, tests/model.tests).
 - That ordinary steps don't copy the state, even in a refining run, and that a long `advance` makes no calls beyond those of its steps.
 - That a trapped run still gets out if it's changed a little in every cooling, and how a change widens the margin for a dip (tests/trapped.tests, thermostat.tests).
