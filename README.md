@@ -95,7 +95,7 @@ If calibration meets only moves that look like rounding, it ends up measuring th
 | `Reheating.stretch` | 2 | How many times longer each cooling is than the last |
 | `Reheating.escalates` | `true` | Whether a trapped run is reheated hotter, as below |
 
-The defaults suit a run of unknown length. If you know your budget, spend most of it on one cooling, as in `Settings { cooling_steps: 9_000_000 }` for ten million steps.
+The defaults suit a run of unknown length. If you know your budget, and **the run won't be told to refine,** spend most of it on one cooling, as in `Settings { cooling_steps: 9_000_000 }` for ten million steps. For a run that refines, keep the default `cooling_steps`, whatever your budget.
 
 bench/main.stet places the parts of a circuit. With 1,024 parts, 100 million steps took about 4 seconds on one core.
 
@@ -144,6 +144,7 @@ So it helps most when the start is good, and the run is too short to rebuild it 
 - **A random or poor start.** It freezes into the nearest dip, and keeps going back there. Run in the ordinary way first, and refine at a pause if you like.
 - **A better state that's far from the answer.** It has to be reached between one reheat and the next, and each tenfold rise from the cold end takes a whole cooling.
 - **Deltas that drift upward.** Going back drops the current state unseen, even if it's really better than the answer. Call `resync` before `refine`, and now and then after it.
+- **A long first cooling.** It's held at the cold end for all of `cooling_steps`, and the run needs several reheats to find its heat, so keep the default. With 9 million of its 10 million steps in that cooling, the trip of 300 points averaged 13.91, against 13.46. To refine after one long ordinary cooling, start a new run from its answer.
 - **A huge state with very short coolings,** since each reheat copies it.
 
 A checkpoint from before runs could refine resumes as a run that isn't refining, and can be told to. An earlier release refuses any of this one's checkpoints as bytes. It reads them as JSON, but forgets what it has no place for: a change's shift (below), and in older releases the start, or that a run was refining.
