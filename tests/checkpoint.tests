@@ -3,6 +3,7 @@ import anneal { Calibration, Checkpoint, Mismatch, Progress, Refusal, Reheating,
 import bytes
 import json
 import random
+import ../helpers { next_reheat }
 import ../problems { Ring, Ripple, brisk, shallow_dip, steady, swapped_dip, two_valleys }
 
 // Earlier releases wrote these, so don't write them again to make a test pass. saved/ doesn't
@@ -81,6 +82,26 @@ test "a run that an earlier release changed resumes with its new problem, and ge
   expect run.best_cost() == 0.0
 }
 
+fn raised_dip() -> Ring { Ring { costs: shallow_dip().costs.map(cost => cost + 0.5) } }
+
+test "a checkpoint with a shift is written exactly as it was saved, in both formats" {
+  var run = Run.new(shallow_dip(), 0, random.new(1))
+  run.advance(15_000)
+  run.change_problem(raised_dip())
+  text = json.encode(run.checkpoint())
+  expect run.progress() is Progress { accepted: 2384, reheats: 1, .. }
+  expect text.contains(`"shift":0.5}`)
+  expect text.bytes == old_file("shifted.json")
+  expect bytes.encode(run.checkpoint()) == old_file("shifted.bin")
+}
+
+test "a checkpoint's shift widens the margin at its next stall" {
+  var run = Run.resume(raised_dip(), old_checkpoint("shifted"))
+  (second, third) = (next_reheat(edit run), next_reheat(edit run))
+  expect second.0 == 32_200 and second.1.to_fixed(7) == "0.0072135"
+  expect third.0 == 73_200 and third.1.to_fixed(6) == "0.072135"
+}
+
 test "an earlier release's run that has beaten its start can be changed once it has that back" {
   (name, problem, start) = each(
     ("calibrating", two_valleys(), 2),
@@ -114,6 +135,14 @@ test "a start that's handed back has to cost what the start did" {
   was = json.encode(run.checkpoint())
   expect run.restore_start(each(0, 1, 4)) fails Mismatch {}
   expect json.encode(run.checkpoint()) == was
+}
+
+test "a checkpoint with no start resumes with a problem that gives the start another cost" {
+  var problem = two_valleys()
+  problem.costs[2] = -1.0
+  var run = Run.resume(problem, old_checkpoint("cooling"))
+  expect run.best_cost() == 0.0 and run.progress().start_cost == 5.0
+  expect run.restore_start(2) fails Mismatch {}
 }
 
 test "a run that has its start keeps it" {
@@ -296,6 +325,18 @@ test "a refining checkpoint isn't read if its earlier best cost isn't finite" {
   (cost, is_read) = each(("3", true), (`"NaN"`, false), (`"Infinity"`, false))
   changed = json.encode(run.checkpoint()).replace(`"best_before":2`, "\"best_before\":{cost}")
   expect (json.try_decode<Checkpoint<Int>>(changed) is not none) == is_read
+}
+
+const shift = "thermostat.escape.shift"
+
+test "a checkpoint whose shift is edited to 0 takes its dip for another one" {
+  var run = Run.resume(raised_dip(), read_with("shifted", shift, "0") else panic("it's read"))
+  (step, temperature) = next_reheat(edit run)
+  expect step == 32_200 and temperature.to_fixed(8) == "0.00072135"
+}
+
+test "a checkpoint whose shift is negative or isn't finite isn't read" {
+  expect not is_read_with("shifted", shift, each("-1", `"NaN"`, `"Infinity"`))
 }
 
 test "bytes are tested as JSON is" {

@@ -96,6 +96,19 @@ test "a run gets out of a dip whose lowest place keeps being changed" {
   expect run.best_cost() == 0.0
 }
 
+// Each change replaces the answer, which counts as a new best.
+test "a run whose lowest place is changed more often than its patience is never reheated" {
+  set_time_limit(120s)
+  var run = Run.new(shallow_dip(), 0, random.new(each(1..=20)))
+  for change in 1..=2000 {
+    run.advance(500)
+    run.change_problem(dip_after(change))
+  }
+
+  expect run.progress() is Progress { steps: 1_000_000, phase: :settling, reheats: 0, .. }
+  expect run.best_cost() == 2.0
+}
+
 // The run after it's saved and loaded, as JSON or as bytes.
 fn reloaded(run: Run<Ring>, is_json: Bool) -> Run<Ring> {
   loaded = if is_json {
