@@ -27,18 +27,23 @@ pub fn Escape.observe(edit self, delta: F64) {
   if enough > @ceiling { @ceiling = min(enough, F64.max_value()) }
 }
 
-// Takes note of a stall, and returns whether the run has come back to where it last stalled. Costs
-// are compared by the calibrated hot end, so neither their unit nor a fixed amount matters. A run
-// can end in any hollow of a rough dip, so that margin is wide. It's narrow for a better answer,
-// since a run that's still finding those is getting somewhere, unless it's only polishing. After
-// a change, a better answer shows nothing, since it may only be the same dip's new bottom.
-pub fn Escape.has_come_back(edit self, now: Standing, scale: Temperature) -> Bool {
-  claim if old @last_stall == now { result }
+// Whether a run that stalls here has come back to where it last stalled. Costs are compared by the
+// calibrated hot end, so neither their unit nor a fixed amount matters. A run can end in any hollow
+// of a rough dip, so that margin is wide. It's narrow for a better answer, since a run that's still
+// finding those is getting somewhere, unless it's only polishing. After a change, a better answer
+// shows nothing, since it may only be the same dip's new bottom.
+pub fn Escape.has_come_back(self, stall: Standing, scale: Temperature) -> Bool {
+  claim if @last_stall == stall { result }
 
-  shift = replace(edit @shift, 0.0)
-  last = replace(edit @last_stall, now) else return false
-  has_improved = shift == 0.0 and last.best_cost - now.best_cost > scale / 1000.0
-  (now.cost - last.cost).abs() <= scale + shift and not has_improved
+  last = @last_stall else return false
+  has_improved = @shift == 0.0 and last.best_cost - stall.best_cost > scale / 1000.0
+  (stall.cost - last.cost).abs() <= scale + @shift and not has_improved
+}
+
+// Makes this the stall that the next one is compared with.
+pub fn Escape.note_stall(edit self, stall: Standing) {
+  @last_stall = stall
+  @shift = 0.0
 }
 
 // Takes note of a changed problem, given what the current state and the answer cost before and

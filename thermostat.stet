@@ -2,7 +2,7 @@
 import bytes { Bytes }
 import json { Json }
 import ./calibration { Calibration, Sampler, Stopgap }
-import ./cooling { Cooling, Count, Schedule, TemperatureRange }
+import ./cooling { Cooling, Count, Schedule, Temperature, TemperatureRange }
 import ./escape { Cost, Escape, Standing }
 import ./refinement { Refinement }
 
@@ -170,35 +170,80 @@ pub fn Thermostat.tick(edit self, steps_since_best: Int, standing: Standing) -> 
 
   match edit @stage {
     :sampling(sampler) => if sampler.range() is some(range) {
-      @stopgap.is_in_use = sampler.has_given_up()
-      @stage = first_cooling(@settings, range)
-      if @is_refining() { @refine(standing.best_cost) }
+      @end_calibration(range, sampler.has_given_up(), standing.best_cost)
     }
     :annealing(range, cooling) => {
       cooling.tick()
       if @settings.reheating is some(rule) and rule.has_stalled(cooling, steps_since_best) {
-        // A hot end that has just been raised is used in full, as the first one was.
-        is_raised = @settings.temperatures is :calibrated(calibration)
-          and @stopgap.raise(calibration, edit range, standing.cost)
-        var next = if is_raised { copy range } else { rule.range(range) }
-        if edit @refinement is some(refinement) {
-          hottest = if @settings.escalates() { max(range.hot, @escape.ceiling) } else { range.hot }
-          wanted = refinement.heat_after(cooling.range.hot, standing)
-          if not is_raised { next.hot = wanted.clamp(range.cold, hottest) }
-          refinement.best_before = standing.best_cost
-        } else if @settings.escalates() and @escape.has_come_back(standing, scale: range.hot) {
-          next.hot = max(next.hot, @escape.hotter_than(cooling.range.hot))
-        }
-
-        prove next.hot <= range.hot or (@settings.escalates() and next.hot <= @escape.ceiling)
-        cooling = Cooling.new(@settings.schedule, next, rule.length(cooling.length))
-        @reheats += 1
+        @reheat(rule, range, cooling, standing)
         return true
       }
     }
   }
 
   false
+}
+
+fn Thermostat.end_calibration(
+  edit self,
+  range: TemperatureRange,
+  has_given_up: Bool,
+  best_cost: Cost,
+) {
+  proved require @phase() == :calibrating
+
+  @stopgap.is_in_use = has_given_up
+  @stage = first_cooling(@settings, range)
+  if @is_refining() { @refine(best_cost) }
+}
+
+// Begins the next cooling, after the last one has ended in this stall.
+fn Thermostat.reheat(
+  edit self,
+  rule: Reheating,
+  take range: TemperatureRange,
+  last: Cooling,
+  stall: Standing,
+) {
+  proved require @stage is :annealing(whole, _) and whole == range
+  proved require @reheats < Size.largest()
+
+  is_raised = @settings.temperatures is :calibrated(calibration)
+    and @stopgap.raise(calibration, edit range, stall.cost)
+
+  // The first of these that applies sets the heat. A hot end that has just been raised is used in
+  // full, as the first one was.
+  heat = if is_raised {
+    range.hot
+  } else if @refinement is some(refinement) {
+    refinement.heat_after(last.range.hot, stall).clamp(range.cold, @hottest(range))
+  } else {
+    rule.usual_heat(range)
+  }
+
+  // The rule for dips can only add to that.
+  is_trapped = @watches_for_dips() and @escape.has_come_back(stall, scale: range.hot)
+  hot = if is_trapped { max(heat, @escape.hotter_than(last.range.hot)) } else { heat }
+  prove hot <= range.hot or (@settings.escalates() and hot <= @escape.ceiling)
+
+  next = TemperatureRange { hot, cold: range.cold }
+  @stage = :annealing(range, Cooling.new(@settings.schedule, next, rule.length(last.length)))
+  @reheats += 1
+  @note_stall(stall)
+}
+
+// Keeps what the next stall will be compared with.
+fn Thermostat.note_stall(edit self, stall: Standing) {
+  if @watches_for_dips() { @escape.note_stall(stall) }
+  if edit @refinement is some(refinement) { refinement.best_before = stall.best_cost }
+}
+
+// Whether the rule for dips applies. A refining run has its own rule, and only shares the ceiling.
+fn Thermostat.watches_for_dips(self) -> Bool { @settings.escalates() and not @is_refining() }
+
+// The most heat that a run with this range may have.
+fn Thermostat.hottest(self, range: TemperatureRange) -> Temperature {
+  if @settings.escalates() { max(range.hot, @escape.ceiling) } else { range.hot }
 }
 
 // Whether the step that's ending completes a stall.
@@ -268,8 +313,8 @@ fn Reheating.has_stalled(self, cooling: Cooling, steps_since_best: Int) -> Bool 
   cooling.has_settled_for(@patience) and steps_since_best >= @patience
 }
 
-fn Reheating.range(self, whole: TemperatureRange) -> TemperatureRange {
-  TemperatureRange { hot: max(whole.hot * @heat, whole.cold), cold: whole.cold }
+fn Reheating.usual_heat(self, range: TemperatureRange) -> Temperature {
+  max(range.hot * @heat, range.cold)
 }
 
 // No run gets to the end of the longest cooling that an Int can count, so nothing is lost there.

@@ -213,6 +213,17 @@ test "a hot end is raised once a move shows it to be rounding, and by each large
   }
 }
 
+test "a trapped run whose hot end is raised starts there, unless the rule for dips is hotter" {
+  var heater = hasty(:calibrated(Calibration { samples: 1 }))
+  heater.observe(16.0 * F64.epsilon(), cost: 0.0)
+  _ = heater.tick(steps_since_best: 1, unmoved)
+  heater.observe(2.0, cost: 0.0)
+  first = heater.stall_at(0.0, 0.0)
+  (largest, heat) = each((3.0, 10.0 * first), (30.0, 30.0 / 2.0.ln()))
+  heater.observe(largest, cost: 0.0)
+  expect first == 2.0 / 2.0.ln() and heater.stall_at(0.0, 0.0) == heat
+}
+
 test "refining holds the cold end for as long as a first cooling, wherever it begins" {
   var heater = thermostat(Reheating { patience: 2 })
   for step in 1..=each(0..12) { _ = heater.tick(steps_since_best: step, unmoved) }
