@@ -1,6 +1,6 @@
-import bytes
 import json
 import random
+import ./helpers { Format, reloaded }
 import ./problems { Meter, Metered, Ring, Stairs, brisk, steady, two_valleys }
 
 type Costs = List<i8> where it.size > 0
@@ -184,9 +184,7 @@ test "nothing changes a run that has ended, even if drift was hiding a best" {
   expect problem.cost(run.current()) < run.best_cost()
 
   stopped = saved(run)
-  if each(true, false) {
-    run = Run.resume(problem, json.decode<Checkpoint<Int>>(stopped))
-  }
+  if each(true, false) { run = reloaded(run, :json) }
 
   expect run.resync() fails :bad_delta
   expect run.refine() fails :bad_delta
@@ -383,13 +381,7 @@ test "a run that's saved and loaded at every step carries on the same" (
   whole.advance(60)
   for at in 0..60 {
     paused.advance(1)
-    loaded = if at % 2 == 0 {
-      json.try_decode<Checkpoint<Int>>(json.encode(paused.checkpoint()))
-    } else {
-      bytes.try_decode<Checkpoint<Int>>(bytes.encode(paused.checkpoint()))
-    }
-
-    paused = Run.resume(problem, loaded else panic("a checkpoint reads back"))
+    paused = reloaded(paused, Format.in_turn(at))
   }
 
   expect saved(paused) == saved(whole)
@@ -400,7 +392,7 @@ test "a checkpoint keeps the settings and a fault" {
   problem = Ring { costs: [2.0, 0.0 / 0.0] }
   var run = Run.new(problem, 0, random.new(1), Settings { ..steady(1.0), reheating: none })
   expect run.advance(1) fails :bad_delta
-  var resumed = Run.resume(problem, json.decode<Checkpoint<Int>>(saved(run)))
+  var resumed = reloaded(run, :json)
   expect resumed.search.thermostat == run.search.thermostat
   expect resumed.advance(0) fails :bad_delta
 }

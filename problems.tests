@@ -1,6 +1,6 @@
 // Small problems and settings for the tests to share.
 import random { Rng }
-import ./anneal { Calibration, Problem, Reheating, Settings, TemperatureRange }
+import ./anneal { Calibration, Problem, Reheating, Run, Settings, TemperatureRange }
 
 // Holds one temperature for longer than any test runs.
 pub fn steady(temperature: F64) -> Settings {
@@ -15,6 +15,11 @@ pub fn brisk() -> Settings {
     cooling_steps: 20,
     reheating: Reheating { patience: 5 },
   }
+}
+
+// Is reheated about every hundred steps.
+pub fn restless() -> Settings {
+  Settings { cooling_steps: 100, reheating: Reheating { patience: 10, stretch: 1 } }
 }
 
 // A ring of places, each with a cost. A move goes to a neighbor, and its delta is wrong by `bias`.
@@ -108,4 +113,41 @@ pub Metered is Problem {
     Meter.apply()
     place = next
   }
+}
+
+// Three places in a row. The only move goes to the next one, and the third has none. The delta of
+// the last move is wrong by `last_error`, and each full cost is reported to the Meter.
+pub data Row { costs: [F64; 3] = [200.0, 100.0, 130.0], last_error: F64 = 0.0 }
+
+pub Row is Problem {
+  State = Int
+  Move = Int
+
+  fn cost(self, place: Int) -> F64 {
+    Meter.full_cost()
+    @costs[place]
+  }
+
+  fn propose(self, place: Int, edit _rng: Rng) -> Int? {
+    if place < 2 { place + 1 } else { none }
+  }
+
+  fn delta(self, place: Int, next: Int) -> F64 {
+    @costs[next] - @costs[place] + if next == 2 { @last_error } else { 0.0 }
+  }
+
+  fn apply(self, edit place: Int, take next: Int) { place = next }
+}
+
+pub fn row(first: F64, second: F64, third: F64) -> Row { Row { costs: [first, second, third] } }
+
+// A run along a row, for each of 20 seeds.
+pub fn along(problem: Row, hot: F64 = 1000.0) -> Run<Row> {
+  settings = Settings {
+    temperatures: :given(TemperatureRange { hot, cold: 1.0 }),
+    cooling_steps: 1000,
+    reheating: Reheating { patience: 10, stretch: 1 },
+  }
+
+  Run.new(problem, 0, random.new(each(1..=20)), settings)
 }

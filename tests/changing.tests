@@ -1,46 +1,13 @@
 // Runs that are handed a changed problem.
-import anneal {
-  Checkpoint, Mismatch, Problem, Progress, Refusal, Reheating, Run, Settings, TemperatureRange,
-}
-import bytes
+import anneal { Checkpoint, Mismatch, Problem, Progress, Refusal, Run, Settings }
 import json
 import random { Rng }
-import ../problems { Meter, Metered, Ring, brisk, shallow_dip, two_valleys }
-
-// Three places in a row. The only move goes to the next one, and the third has none.
-data Row { costs: [F64; 3], last_error: F64 = 0.0 }
-
-Row is Problem {
-  State = Int
-  Move = Int
-
-  fn cost(self, place: Int) -> F64 { @costs[place] }
-
-  fn propose(self, place: Int, edit _rng: Rng) -> Int? {
-    if place < 2 { place + 1 } else { none }
-  }
-
-  fn delta(self, place: Int, next: Int) -> F64 {
-    @costs[next] - @costs[place] + if next == 2 { @last_error } else { 0.0 }
-  }
-
-  fn apply(self, edit place: Int, take next: Int) { place = next }
+import ../helpers { Format, reloaded, reread }
+import ../problems {
+  Meter, Metered, Ring, Row, along, brisk, restless, row, shallow_dip, two_valleys,
 }
 
-fn row(first: F64, second: F64, third: F64) -> Row { Row { costs: [first, second, third] } }
-
-const original = row(200.0, 100.0, 130.0)
-
-// A run along a row, for each of 20 seeds.
-fn along(problem: Row, hot: F64 = 1000.0) -> Run<Row> {
-  settings = Settings {
-    temperatures: :given(TemperatureRange { hot, cold: 1.0 }),
-    cooling_steps: 1000,
-    reheating: Reheating { patience: 10, stretch: 1 },
-  }
-
-  Run.new(problem, 0, random.new(each(1..=20)), settings)
-}
+const original = Row {}
 
 // It's at the third place, and its answer is the second.
 fn halfway() -> Run<Row> {
@@ -164,8 +131,7 @@ test "a change to the same problem changes nothing if the deltas are exact" {
 }
 
 test "a run that's changed in every cooling still gets out of its dip" {
-  settings = Settings { cooling_steps: 100, reheating: Reheating { patience: 10, stretch: 1 } }
-  var run = Run.new(shallow_dip(), 0, random.new(each(1..=20)), settings)
+  var run = Run.new(shallow_dip(), 0, random.new(each(1..=20)), restless())
   drift = each(-7.0, 7.0)
   for change in 1..=200 {
     run.advance(50)
@@ -175,22 +141,11 @@ test "a run that's changed in every cooling still gets out of its dip" {
   expect run.best() == 3
 }
 
-// A checkpoint after it's written and read, as JSON or as bytes.
-fn reread(checkpoint: Checkpoint<Int>, is_json: Bool) -> Checkpoint<Int> {
-  loaded = if is_json {
-    json.try_decode<Checkpoint<Int>>(json.encode(checkpoint))
-  } else {
-    bytes.try_decode<Checkpoint<Int>>(bytes.encode(checkpoint))
-  }
-
-  loaded else panic("a checkpoint reads back")
-}
-
 test "a changed run resumes with its new problem, and carries on the same" {
   problem = row(200.0, 110.0, 160.0)
   var whole = halfway()
   whole.change_problem(problem)
-  saved = reread(whole.checkpoint(), is_json: true)
+  saved = reread(whole.checkpoint(), :json)
   expect Run.resume(original, saved) fails Mismatch {}
 
   var paused = Run.resume(problem, saved)
@@ -198,7 +153,7 @@ test "a changed run resumes with its new problem, and carries on the same" {
   for step in 1..=5000 {
     paused.advance(1)
     if step % 37 == 0 {
-      paused = Run.resume(problem, reread(paused.checkpoint(), is_json: step % 2 == 1))
+      paused = Run.resume(problem, reread(paused.checkpoint(), Format.in_turn(step)))
     }
   }
 
@@ -206,7 +161,7 @@ test "a changed run resumes with its new problem, and carries on the same" {
 }
 
 test "a checkpoint is refused if the problem gives its start another cost" {
-  saved = reread(halfway().checkpoint(), is_json: each(true, false))
+  saved = reread(halfway().checkpoint(), each(Format.all))
   for first in [50.0, 150.0, 250.0, F64.infinity(), 0.0 / 0.0] {
     expect Run.resume(row(first, 100.0, 130.0), saved) fails Mismatch {}
   }
@@ -223,7 +178,7 @@ test "after a change to the start's cost alone, only the new problem resumes" {
   problem = row(250.0, 100.0, 130.0)
   var run = halfway()
   run.change_problem(problem)
-  saved = reread(run.checkpoint(), is_json: each(true, false))
+  saved = reread(run.checkpoint(), each(Format.all))
   resumed = Run.resume(problem, saved)
   expect resumed.progress().start_cost == 250.0 and resumed.best_cost() == 100.0
   expect Run.resume(original, saved) fails Mismatch {}
@@ -249,7 +204,7 @@ test "wrong deltas and checkpoints never spoil a change" (changes: Changes, seed
     whole.advance(change.steps)
     for step in 0..change.steps {
       paused.advance(1)
-      paused = Run.resume(paused.problem(), reread(paused.checkpoint(), is_json: step % 2 == 0))
+      paused = reloaded(paused, Format.in_turn(step))
     }
 
     problem = change.ring()

@@ -1,10 +1,10 @@
 // Which checkpoints are read, and which are refused.
-import anneal { Calibration, Checkpoint, Mismatch, Progress, Refusal, Reheating, Run, Settings }
+import anneal { Calibration, Checkpoint, Mismatch, Progress, Refusal, Run, Settings }
 import bytes
 import json
 import random
-import ../helpers { next_reheat }
-import ../problems { Ring, Ripple, brisk, shallow_dip, steady, swapped_dip, two_valleys }
+import ../helpers { Format, next_reheat, reloaded }
+import ../problems { Ring, Ripple, brisk, restless, shallow_dip, steady, swapped_dip, two_valleys }
 
 // Earlier releases wrote these, so don't write them again to make a test pass. saved/ doesn't
 // record a generic type, so nothing else would notice if a Checkpoint's own fields changed.
@@ -58,8 +58,7 @@ test "a checkpoint from the last release before refining is still the same run" 
 }
 
 test "a refining run is step for step what it was before it could be changed" {
-  settings = Settings { cooling_steps: 100, reheating: Reheating { patience: 10, stretch: 1 } }
-  var fresh = Run.new(shallow_dip(), 0, random.new(1), settings), digest: u64 = 0
+  var fresh = Run.new(shallow_dip(), 0, random.new(1), restless()), digest: u64 = 0
   fresh.refine()
   for _ in 0..100_000 {
     fresh.advance(1)
@@ -198,9 +197,7 @@ test "a checkpoint keeps a real move that was met before the next reheat" {
   for _ in 0..500 {
     whole.advance(1)
     paused.advance(1)
-    from_text = json.decode<Checkpoint<Int>>(json.encode(paused.checkpoint()))
-    from_data = bytes.try_decode<Checkpoint<Int>>(bytes.encode(from_text)) else panic("it's read")
-    paused = Run.resume(problem, from_data)
+    for format in Format.all { paused = reloaded(paused, format) }
     expect paused.progress() == whole.progress()
     hottest = max(hottest, paused.progress().temperature)
   }
@@ -271,7 +268,7 @@ test "a checkpoint keeps its wait for a sample, which can't exceed its steps or 
   var run = Run.new(ring, 0, random.new(1), settings)
   run.advance(3)
   text = json.encode(run.checkpoint())
-  run = Run.resume(ring, json.decode<Checkpoint<Int>>(text))
+  run = reloaded(run, :json)
   run.advance(6)
   expect run.progress().phase == :cooling
 
@@ -360,10 +357,7 @@ test "a checkpoint reads back, whatever its settings and costs" (
   if each(false, true) { run.refine() }
   for _ in 0..20 {
     run.advance(1) catch _ {}
-    (text, data) = (json.encode(run.checkpoint()), bytes.encode(run.checkpoint()))
-    from_text = Run.resume(problem, json.decode<Checkpoint<Int>>(text))
-    from_data = Run.resume(problem, bytes.try_decode<Checkpoint<Int>>(data) else panic("it's read"))
-    expect bytes.encode(from_text.checkpoint()) == data
-    expect json.encode(from_data.checkpoint()) == text
+    expect bytes.encode(reloaded(run, :json).checkpoint()) == bytes.encode(run.checkpoint())
+    expect json.encode(reloaded(run, :bytes).checkpoint()) == json.encode(run.checkpoint())
   }
 }

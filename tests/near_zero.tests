@@ -1,8 +1,8 @@
 // Runs whose cost is too near 0 to show how large their rounding is.
-import anneal { Calibration, Checkpoint, Problem, Reheating, Run, Settings }
-import bytes
+import anneal { Calibration, Problem, Reheating, Run, Settings }
 import json
 import random { Rng }
+import ../helpers { Format, reloaded }
 import ../problems { Meter, Metered, Ring, Ripple, brisk, two_valleys }
 
 test "a run that was calibrated on rounding at a cost of 0 gets out once it meets a real move" {
@@ -38,9 +38,7 @@ test "a run warms up the same way through checkpoints" {
   whole.advance(1000)
   for _ in 0..1000 {
     paused.advance(1)
-    from_text = json.decode<Checkpoint<Int>>(json.encode(paused.checkpoint()))
-    from_data = bytes.try_decode<Checkpoint<Int>>(bytes.encode(from_text)) else panic("it's read")
-    paused = Run.resume(ring, from_data)
+    for format in Format.all { paused = reloaded(paused, format) }
   }
 
   expect json.encode(paused.checkpoint()) == json.encode(whole.checkpoint()) and whole.best() == 3

@@ -1,45 +1,9 @@
 // Runs that are told to refine their answer.
-import anneal {
-  Checkpoint, Problem, Progress, Reheating, Run, Schedule, Settings, TemperatureRange,
-}
-import bytes
+import anneal { Progress, Reheating, Run, Schedule, Settings, TemperatureRange }
 import json
-import random { Rng }
-import ../problems { Meter, Metered, Ring, brisk, shallow_dip, steady }
-
-// Three places in a row. The only move goes to the next one, and the third has none.
-data Row { first_cost: F64 = 200.0, last_delta: F64 = 30.0 }
-
-Row is Problem {
-  State = Int
-  Move = Int
-
-  fn cost(self, place: Int) -> F64 {
-    Meter.full_cost()
-    [@first_cost, 100.0, 130.0][place]
-  }
-
-  fn propose(self, place: Int, edit _rng: Rng) -> Int? {
-    if place < 2 { place + 1 } else { none }
-  }
-
-  fn delta(self, _place: Int, next: Int) -> F64 {
-    if next == 1 { 100.0 - @first_cost } else { @last_delta }
-  }
-
-  fn apply(self, edit place: Int, take next: Int) { place = next }
-}
-
-// A run along the row, for each of 20 seeds.
-fn along(row: Row) -> Run<Row> {
-  settings = Settings {
-    temperatures: :given(TemperatureRange { hot: 1000.0, cold: 1.0 }),
-    cooling_steps: 1000,
-    reheating: Reheating { patience: 10, stretch: 1 },
-  }
-
-  Run.new(row, 0, random.new(each(1..=20)), settings)
-}
+import random
+import ../helpers { Format, reloaded }
+import ../problems { Meter, Metered, Ring, Row, along, brisk, restless, row, shallow_dip, steady }
 
 // Advances to a step that has to be the next reheat, and returns where the run was before it.
 fn reheat_by(edit run: Run<Row>, step: Int, to: F64) -> Int {
@@ -66,7 +30,7 @@ test "a refining run is reheated a little if it gained, more if not, and less if
 }
 
 test "a refining run goes back to its answer, even if its deltas say that it's as good" {
-  var run = along(Row { last_delta: 0.0 })
+  var run = along(Row { last_error: -30.0 })
   run.refine()
   for (step, to) in [(1010, 1.5), (2020, 15.0), (3030, 150.0), (4040, 1000.0), (5050, 1000.0)] {
     expect reheat_by(edit run, step, to) == 2
@@ -95,7 +59,7 @@ test "a run that's told at a pause goes back at once, and to tell it again chang
 }
 
 test "to tell a run again doesn't send it back to its answer" {
-  var run = along(Row { last_delta: 0.0 })
+  var run = along(Row { last_error: -30.0 })
   run.refine()
   run.advance(2)
   run.refine()
@@ -103,7 +67,7 @@ test "to tell a run again doesn't send it back to its answer" {
 }
 
 test "a gain of exactly the temperature is getting nowhere" {
-  var run = along(Row { first_cost: 101.0 })
+  var run = along(row(101.0, 100.0, 130.0))
   run.refine()
   _ = reheat_by(edit run, step: 1010, to: 10.0)
 }
@@ -172,21 +136,9 @@ test "a reheat goes back even if its step ends the run" {
   expect run.progress().reheats == 1 and run.current() == 0
 }
 
-// The run after it's saved and loaded, as JSON or as bytes.
-fn reloaded(run: Run<Ring>, is_json: Bool) -> Run<Ring> {
-  loaded = if is_json {
-    json.try_decode<Checkpoint<Int>>(json.encode(run.checkpoint()))
-  } else {
-    bytes.try_decode<Checkpoint<Int>>(bytes.encode(run.checkpoint()))
-  }
-
-  Run.resume(run.problem(), loaded else panic("a checkpoint reads back"))
-}
-
 test "a run that's told while it's calibrating carries on the same through checkpoints" {
   set_time_limit(120s)
-  settings = Settings { cooling_steps: 100, reheating: Reheating { patience: 10, stretch: 1 } }
-  var whole = Run.new(shallow_dip(), 0, random.new(each(1..=3)), settings)
+  var whole = Run.new(shallow_dip(), 0, random.new(each(1..=3)), restless())
   whole.advance(5)
   whole.refine()
   expect whole.progress() is Progress { phase: :calibrating, is_refining: true, .. }
@@ -195,7 +147,7 @@ test "a run that's told while it's calibrating carries on the same through check
   whole.advance(100_000 - 5)
   for step in 6..=100_000 {
     paused.advance(1)
-    if step % 37 == 0 { paused = reloaded(paused, is_json: step % 2 == 1) }
+    if step % 37 == 0 { paused = reloaded(paused, Format.in_turn(step)) }
   }
 
   expect json.encode(paused.checkpoint()) == json.encode(whole.checkpoint())
@@ -220,7 +172,7 @@ test "wrong deltas and checkpoints never keep a refining run from its answer" (
   whole.advance(60)
   for step in 0..60 {
     reheats = paused.progress().reheats
-    paused = reloaded(paused, is_json: step % 2 == 0)
+    paused = reloaded(paused, Format.in_turn(step))
     paused.advance(1)
     if paused.progress().reheats > reheats {
       expect paused.current() == paused.best()

@@ -1,17 +1,10 @@
 // Runs whose calibrated temperatures are too low for the hills around them.
-import anneal {
-  Checkpoint, Problem, Progress, Reheating, Run, Schedule, Settings, TemperatureRange,
-}
-import bytes
+import anneal { Problem, Progress, Reheating, Run, Schedule, Settings, TemperatureRange }
 import json
 import math { tau }
 import random { Rng }
-import ../problems { Meter, Metered, Ring, Ripple, shallow_dip, swapped_dip }
-
-// Is reheated about every hundred steps.
-fn restless() -> Settings {
-  Settings { cooling_steps: 100, reheating: Reheating { patience: 10, stretch: 1 } }
-}
+import ../helpers { Format, reloaded }
+import ../problems { Meter, Metered, Ring, Ripple, restless, shallow_dip, swapped_dip }
 
 test "a run gets out of a shallow dip, by the same path in any unit of cost" {
   set_time_limit(120s)
@@ -109,17 +102,6 @@ test "a run whose lowest place is changed more often than its patience is never 
   expect run.best_cost() == 2.0
 }
 
-// The run after it's saved and loaded, as JSON or as bytes.
-fn reloaded(run: Run<Ring>, is_json: Bool) -> Run<Ring> {
-  loaded = if is_json {
-    json.try_decode<Checkpoint<Int>>(json.encode(run.checkpoint()))
-  } else {
-    bytes.try_decode<Checkpoint<Int>>(bytes.encode(run.checkpoint()))
-  }
-
-  Run.resume(run.problem(), loaded else panic("a checkpoint reads back"))
-}
-
 test "a changed run gets out the same way through checkpoints" {
   set_time_limit(120s)
   var whole = Run.new(shallow_dip(), 0, random.new(1))
@@ -129,7 +111,7 @@ test "a changed run gets out the same way through checkpoints" {
     for _ in 0..5000 {
       paused.advance(1)
       step = paused.progress().steps
-      if step % 37 == 0 { paused = reloaded(paused, is_json: step % 2 == 1) }
+      if step % 37 == 0 { paused = reloaded(paused, Format.in_turn(step)) }
     }
 
     whole.change_problem(dip_after(change))
@@ -163,7 +145,7 @@ test "thousands of reheats stay finite, and carry on the same through checkpoint
     if step % 37 != 0 { continue }
 
     paused.advance(37)
-    paused = reloaded(paused, is_json: step % 2 == 0)
+    paused = reloaded(paused, Format.in_turn(step))
   }
 
   paused.advance(1_000_000 % 37)
