@@ -24,6 +24,31 @@ fn temperatures(take thermostat: Thermostat, steps: Int, bests: [Int] = []) -> L
   seen
 }
 
+// Is reheated at every other step.
+fn hasty(temperatures: Temperatures, escalates: Bool = true) -> Thermostat {
+  reheating = Reheating { patience: 1, stretch: 1, escalates }
+  Thermostat.new(Settings { temperatures, cooling_steps: 1, reheating })
+}
+
+// Takes a step in which this move is proposed, from a state of this cost.
+fn Thermostat.offer(edit self, delta: F64, cost: F64) {
+  @observe(delta, cost)
+  _ = @tick(steps_since_best: 1, unmoved)
+}
+
+// A hasty thermostat that has just been calibrated on this one move.
+fn calibrated_on(delta: F64, cost: F64, escalates: Bool = true) -> Thermostat {
+  var heater = hasty(:calibrated(Calibration { samples: 1 }), escalates)
+  heater.offer(delta, cost)
+  heater
+}
+
+// Takes a hasty thermostat to a stall at this cost and best cost, and returns its reheat.
+fn Thermostat.stall_at(edit self, cost: F64, best_cost: F64) -> F64 {
+  for _ in 0..2 { _ = @tick(steps_since_best: 1, Standing { cost, best_cost }) }
+  @temperature()
+}
+
 test "each stall reheats to the same temperature, and cools for longer" {
   expect temperatures(thermostat(Reheating { patience: 2 }), 12)
     == [9.0, 5.0, 0.0, 0.0, 4.5, 3.625, 2.75, 1.875, 0.0, 0.0, 4.5, 4.0625]
@@ -88,23 +113,11 @@ test "temperatures that were given are never changed" {
 // The hot end of each reheat as a multiple of the first temperature, which is 1 / ln 2, if the run
 // stalls at each of these costs and best costs in turn. Its one sample is a move of 1.
 fn reheats_after(stalls: [(F64, F64)], largest_move: F64 = 1e6) -> List<F64> {
-  var heater = Thermostat.new(Settings {
-    temperatures: :calibrated(Calibration { samples: 1 }),
-    cooling_steps: 1,
-    reheating: Reheating { patience: 1, stretch: 1 },
-  })
-
-  heater.observe(1.0, cost: 100.0)
-  _ = heater.tick(steps_since_best: 1, unmoved)
+  var heater = calibrated_on(1.0, cost: 100.0), multiples = List<F64>()
   first = heater.temperature()
-  var multiples = List<F64>()
   for (cost, best_cost) in stalls {
     heater.observe(largest_move, cost)
-    for _ in 0..2 {
-      _ = heater.tick(steps_since_best: 1, Standing { cost, best_cost })
-    }
-
-    multiples.push((heater.temperature() / first * 10.0).round() / 10.0)
+    multiples.push((heater.stall_at(cost, best_cost) / first * 10.0).round() / 10.0)
   }
 
   multiples
@@ -174,21 +187,16 @@ test "after measuring rounding, a run is hot enough for every real move by its n
   expect heater.reheats > 0
 }
 
-// The hot ends of the first cooling and three reheats, if these moves come first and the rest are
-// rounding. Three steps of rounding calibrate it, and it's then reheated at every other step.
-fn hot_ends(deltas: [F64]) -> List<F64> {
-  var heater = Thermostat.new(Settings {
-    temperatures: :calibrated(Calibration { samples: 1, patience: 2 }),
-    cooling_steps: 1,
-    reheating: Reheating { patience: 1, stretch: 1, escalates: false },
-  })
-
-  var ends = List<F64>(), step = 0
-  while ends.size < 4 {
-    heater.observe(deltas.get(step) else F64.epsilon(), cost: 1.0)
-    _ = heater.tick(steps_since_best: 1, unmoved)
-    if heater.phase() == :cooling { ends.push(heater.temperature()) }
-    step += 1
+// The hot ends of the first cooling and three reheats, if it's calibrated on the first moves, is
+// then offered one more, and from then on only meets rounding.
+fn hot_ends(first: [F64], then: F64) -> List<F64> {
+  var heater = hasty(:calibrated(Calibration { samples: 1, patience: 2 }), escalates: false)
+  for delta in first { heater.offer(delta, cost: 1.0) }
+  var ends: List<F64> = [heater.temperature()]
+  heater.observe(then, cost: 1.0)
+  for _ in 0..3 {
+    heater.observe(F64.epsilon(), cost: 1.0)
+    ends.push(heater.stall_at(1.0, 1.0))
   }
 
   ends
@@ -197,15 +205,13 @@ fn hot_ends(deltas: [F64]) -> List<F64> {
 test "only a real move raises a hot end, and only one that came from rounding" {
   (tiny, larger) = (F64.epsilon(), 16.0 * F64.epsilon())
   (cool, hot) = (tiny / 2.0.ln(), 1.0 / 2.0.ln())
-  expect hot_ends([tiny, tiny, tiny, larger]) == [cool, cool / 2.0, cool / 2.0, cool / 2.0]
-  expect hot_ends([tiny, tiny, tiny, 1.0]) == [cool, hot, hot / 2.0, hot / 2.0]
-  expect hot_ends([tiny, 1.0, 1000.0]) == [hot, hot / 2.0, hot / 2.0, hot / 2.0]
+  expect hot_ends([tiny, tiny, tiny], then: larger) == [cool, cool / 2.0, cool / 2.0, cool / 2.0]
+  expect hot_ends([tiny, tiny, tiny], then: 1.0) == [cool, hot, hot / 2.0, hot / 2.0]
+  expect hot_ends([tiny, 1.0], then: 1000.0) == [hot, hot / 2.0, hot / 2.0, hot / 2.0]
 }
 
 test "a hot end is raised once a move shows it to be rounding, and by each larger move after that" {
-  var heater = hasty(:calibrated(Calibration { samples: 1 }), escalates: false)
-  heater.observe(16.0 * F64.epsilon(), cost: 0.0)
-  _ = heater.tick(steps_since_best: 1, unmoved)
+  var heater = calibrated_on(16.0 * F64.epsilon(), cost: 0.0, escalates: false)
   first = heater.temperature()
   for (largest, heat) in [(0.99, first / 2.0), (1.01, 1.01 / 2.0.ln()), (5.0, 5.0 / 2.0.ln())] {
     heater.observe(largest, cost: 0.0)
@@ -214,9 +220,7 @@ test "a hot end is raised once a move shows it to be rounding, and by each large
 }
 
 test "a trapped run whose hot end is raised starts there, unless the rule for dips is hotter" {
-  var heater = hasty(:calibrated(Calibration { samples: 1 }))
-  heater.observe(16.0 * F64.epsilon(), cost: 0.0)
-  _ = heater.tick(steps_since_best: 1, unmoved)
+  var heater = calibrated_on(16.0 * F64.epsilon(), cost: 0.0)
   heater.observe(2.0, cost: 0.0)
   first = heater.stall_at(0.0, 0.0)
   (largest, heat) = each((3.0, 10.0 * first), (30.0, 30.0 / 2.0.ln()))
@@ -235,18 +239,6 @@ test "with no reheating, refining has one cooling and then stays at 0" {
   var heater = thermostat(none)
   heater.refine(best_cost: 1.0)
   expect temperatures(heater, 3000) == [1.0, 1.0][..] + List.filled(2998, 0.0)
-}
-
-// Is reheated at every other step.
-fn hasty(temperatures: Temperatures, escalates: Bool = true) -> Thermostat {
-  reheating = Reheating { patience: 1, stretch: 1, escalates }
-  Thermostat.new(Settings { temperatures, cooling_steps: 1, reheating })
-}
-
-// Takes a hasty thermostat to a stall at this cost and best cost, and returns its reheat.
-fn Thermostat.stall_at(edit self, cost: F64, best_cost: F64) -> F64 {
-  for _ in 0..2 { _ = @tick(steps_since_best: 1, Standing { cost, best_cost }) }
-  @temperature()
 }
 
 // The reheats of a run that's refining an answer of 100, if it stalls at each of these in turn.
@@ -284,8 +276,7 @@ test "a refining run passes a calibrated hot end only if it escalates, and stops
   heater.refine(best_cost: 1.0)
   expect heater.phase() == :calibrating
 
-  heater.observe(3.0, cost: 1.0)
-  _ = heater.tick(steps_since_best: 1, unmoved)
+  heater.offer(3.0, cost: 1.0)
   cold = 3.0 / -Calibration {}.cold_acceptance.ln()
   expect heater.temperature() == cold and heater.stall_at(1.0, 1.0) == 10.0 * cold
   for _ in 0..2 { _ = heater.stall_at(1.0, 1.0) }
@@ -294,8 +285,7 @@ test "a refining run passes a calibrated hot end only if it escalates, and stops
 
 test "a refining run can reach a hot end that's above the ceiling" {
   var heater = hasty(:calibrated(Calibration { samples: 1, hot_acceptance: 0.9999 }))
-  heater.observe(1.0, cost: 1.0)
-  _ = heater.tick(steps_since_best: 1, unmoved)
+  heater.offer(1.0, cost: 1.0)
   hot = heater.temperature()
   heater.refine(best_cost: 1.0)
   for _ in 0..6 { _ = heater.stall_at(1.0, 1.0) }
@@ -305,8 +295,7 @@ test "a refining run can reach a hot end that's above the ceiling" {
 test "what a refining run gains as it calibrates isn't a gain of its first cooling" {
   var heater = hasty(:calibrated(Calibration { samples: 1 }))
   heater.refine(best_cost: 100.0)
-  heater.observe(-99.0, cost: 100.0)
-  _ = heater.tick(steps_since_best: 1, unmoved)
+  heater.offer(-99.0, cost: 100.0)
   cold = heater.temperature()
   expect heater.stall_at(1.0, 1.0) == 10.0 * cold
 }
@@ -314,11 +303,7 @@ test "what a refining run gains as it calibrates isn't a gain of its first cooli
 test "a refining run starts at a hot end that's raised from rounding, and goes on from there" {
   var heater = hasty(:calibrated(Calibration { samples: 1, patience: 2 }), each(true, false))
   heater.refine(best_cost: 1.0)
-  while heater.phase() == :calibrating {
-    heater.observe(F64.epsilon(), cost: 1.0)
-    _ = heater.tick(steps_since_best: 1, unmoved)
-  }
-
+  while heater.phase() == :calibrating { heater.offer(F64.epsilon(), cost: 1.0) }
   heater.observe(1.0, cost: 1.0)
   hot = 1.0 / 2.0.ln()
   expect heater.stall_at(-9.0, -9.0) == hot
@@ -327,9 +312,7 @@ test "a refining run starts at a hot end that's raised from rounding, and goes o
 
 // A hasty thermostat whose first temperature is 1 / ln 2, after one stall.
 fn stalled_once(cost: F64, best_cost: F64) -> Thermostat {
-  var heater = hasty(:calibrated(Calibration { samples: 1 }))
-  heater.observe(1.0, cost: 100.0)
-  _ = heater.tick(steps_since_best: 1, unmoved)
+  var heater = calibrated_on(1.0, cost: 100.0)
   heater.observe(1e6, cost: 100.0)
   _ = heater.stall_at(cost, best_cost)
   heater
