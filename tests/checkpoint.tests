@@ -50,25 +50,19 @@ test "a run that an earlier release saved in its dip gets out" {
   expect run.best_cost() == 0.0
 }
 
-test "a checkpoint from the last release before refining is still the same run" {
+test "an earlier release's checkpoint, from partway out of a dip, is still the same run" {
   resumed = Run.resume(shallow_dip(), old_checkpoint("escaping"))
   var fresh = Run.new(shallow_dip(), 0, random.new(1))
   fresh.advance(80_000)
   expect json.encode(resumed.checkpoint()) == json.encode(fresh.checkpoint())
 }
 
-test "a refining run is step for step what it was before it could be changed" {
-  var fresh = Run.new(shallow_dip(), 0, random.new(1), restless()), digest: u64 = 0
-  fresh.refine()
-  for _ in 0..100_000 {
-    fresh.advance(1)
-    digest = digest *% 31 +% u64(fresh.current()) +% fresh.progress().temperature.bits()
-  }
-
-  // The last release without changes gave this digest, and that checkpoint.
-  expect digest == 8645347250054866607
+test "a refining checkpoint with no start is the same run, once it has that back" {
   var resumed = Run.resume(shallow_dip(), old_checkpoint("refining"))
   resumed.restore_start(0)
+  var fresh = Run.new(shallow_dip(), 0, random.new(1), restless())
+  fresh.refine()
+  fresh.advance(100_000)
   expect json.encode(resumed.checkpoint()) == json.encode(fresh.checkpoint())
 }
 

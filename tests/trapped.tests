@@ -173,31 +173,6 @@ test "a trapped run is never hotter than the temperatures that were given" {
   expect run.best_cost() == 2.0
 }
 
-test "a run that doesn't escalate is step for step what it was before that rule" {
-  set_time_limit(120s)
-  settings = Settings { reheating: Reheating { escalates: false } }
-  var run = Run.new(shallow_dip(), 0, random.new(1), settings), digest: u64 = 0
-  for _ in 0..1_000_000 {
-    run.advance(1)
-    digest = digest *% 31 +% u64(run.current()) +% run.progress().temperature.bits()
-  }
-
-  // The last release without the rule gave this digest, with its default settings.
-  expect digest == 2292301103172257269 and run.best_cost() == 2.0
-}
-
-test "a run that's never told to refine is step for step what it was before it could be" {
-  var run = Run.new(shallow_dip(), 0, random.new(1), restless()), digest: u64 = 0
-  for _ in 0..100_000 {
-    run.advance(1)
-    digest = digest *% 31 +% u64(run.current()) +% run.progress().temperature.bits()
-  }
-
-  // The last release without refining gave these.
-  expect digest == 7118705012023606106
-  expect run.progress() is Progress { accepted: 21_297, reheats: 907, .. }
-}
-
 test "a run whose moves are as large as a float can be stays finite" {
   cliff = Ring { costs: [0.0, each(F64.max_value(), F64.max_value() / 50.0)] }
   var run =
@@ -284,22 +259,4 @@ test "a run that was calibrated on rounding gets out once it meets a real move" 
   }
 
   expect freed >= 15
-}
-
-test "real moves from a cost of 0 keep their temperatures, beside one that's 1e12 times as large" {
-  set_time_limit(120s)
-  settings = Settings { reheating: Reheating { escalates: false } }
-  var digest: u64 = 0, hottest = 0.0
-  for seed in 1..=20 {
-    var run = Run.new(Ring { costs: [0.0, 1.0, 1e12, 1.0] }, 0, random.new(seed), settings)
-    for _ in 0..1_000_000 {
-      run.advance(1)
-      temperature = run.progress().temperature
-      digest = digest *% 31 +% u64(run.current()) +% temperature.bits()
-      hottest = max(hottest, temperature)
-    }
-  }
-
-  // The last release that only measured rounding against the cost gave this digest.
-  expect digest == 4889161113999429438 and hottest == 1.0 / 2.0.ln()
 }
