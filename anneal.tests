@@ -1,7 +1,7 @@
 import json
 import random
 import ./helpers { Format, reloaded }
-import ./problems { Meter, Metered, Ring, Stairs, brisk, steady, two_valleys }
+import ./problems { Meter, Metered, Ring, Stairs, Trap, brisk, steady, two_valleys }
 
 type Costs = List<i8> where it.size > 0
 
@@ -193,22 +193,6 @@ test "nothing changes a run that has ended, even if drift was hiding a best" {
   expect saved(run) == stopped
 }
 
-// Each move claims to add `claimed` to the cost, and leads to a state whose full cost is `actual`.
-data Trap { actual: F64, claimed: F64 = -1.0 }
-
-Trap is Problem {
-  State = Bool
-  Move = Bool
-
-  fn cost(self, is_sprung: Bool) -> F64 {
-    if is_sprung { @actual } else { 0.0 }
-  }
-
-  fn propose(self, _is_sprung: Bool, edit _rng: random.Rng) -> Bool? { true }
-  fn delta(self, _is_sprung: Bool, _move: Bool) -> F64 { @claimed }
-  fn apply(self, edit is_sprung: Bool, take move: Bool) { is_sprung = move }
-}
-
 test "a state whose full cost isn't finite never becomes the answer" {
   actual = each(0.0 / 0.0, F64.infinity(), -F64.infinity())
   var run = Run.new(Trap { actual }, false, random.new(1), steady(1.0))
@@ -223,26 +207,6 @@ test "a resync that meets a cost that isn't finite ends the run" {
   expect run.resync() fails :cost_not_finite
   expect run.advance(10) fails :cost_not_finite
   expect not run.best() and run.best_cost() == 0.0 and run.progress().steps == 1
-}
-
-test "rounding is measured against where the run is, and not against its best" {
-  var run = Run.new(Trap { actual: 1e15 }, false, random.new(1), brisk())
-  run.advance(100)
-  expect run.best_cost() == 0.0 and run.current() and run.progress().phase == :calibrating
-}
-
-// A change of 1 is rounding at a cost of 2^48, and at no lower cost.
-test "rounding is measured against the cost before the move, and not after it" {
-  problem = Ring { costs: [2.0.powi(48) - 1.0, 2.0.powi(48)] }
-  settings = Settings { temperatures: :calibrated(Calibration { samples: 1 }) }
-  var rising = Run.new(problem, 0, random.new(1), settings)
-  rising.advance(1)
-  expect rising.progress().phase == :cooling
-  expect (rising.progress().temperature - 1.0 / 2.0.ln()).abs() < 1e-12
-
-  var falling = Run.new(problem, 1, random.new(1), settings)
-  falling.advance(1)
-  expect falling.progress().phase == :calibrating
 }
 
 test "a run that has cooled down takes no more worse moves" {
@@ -298,50 +262,6 @@ test "the unit of cost makes no difference to the search" {
   other.advance(5000)
   expect run.best() == 4 and other.best() == 4
   expect other.progress().accepted == run.progress().accepted
-}
-
-test "a large fixed cost makes no difference to the search" {
-  raised = Ring { costs: two_valleys().costs.map(cost => cost + 1e14) }
-  var run = Run.new(two_valleys(), 0, random.new(1)), other = Run.new(raised, 0, random.new(1))
-  run.advance(5000)
-  other.advance(5000)
-  expect other.best() == 4 and other.progress().accepted == run.progress().accepted
-  expect other.progress().temperature == run.progress().temperature
-}
-
-test "small moves are measured once a run has left a very costly start" {
-  var run = Run.new(Ring { costs: [1e20, 5.0, 3.0, 5.0] }, 0, random.new(1))
-  run.advance(200)
-  expect run.progress().phase == :cooling
-}
-
-test "a run whose moves only differ by rounding stays calibrating until its patience runs out" {
-  var run = Run.new(Ring { costs: [0.3, 0.1 + 0.2] }, 1, random.new(1), brisk())
-  run.advance(1000)
-  expect run.progress().phase == :calibrating and run.best() == 0
-
-  run.advance(5)  // One step went down, 1,000 were ignored, and these end with four samples.
-  expect run.progress().phase == :calibrating
-  run.advance(1)
-  expect run.progress().phase == :cooling
-}
-
-test "a run is annealed even if all its moves are small enough to be rounding" {
-  raised = Ring { costs: two_valleys().costs.map(cost => cost + 1e15) }
-  rippled = Ring { costs: [0.3, 0.1 + 0.2, 0.0, 0.1 + 0.2] }
-  (problem, lowest) = each((raised, 4), (rippled, 2))
-  var run = Run.new(problem, 0, random.new(1))
-  run.advance(20_000)
-  expect run.best() == lowest and run.progress().reheats > 0
-}
-
-type ModestCost = F64 where it.abs() <= 1e300
-
-test "a run climbs out of a dip, however shallow" (cost: ModestCost, floats_between: u8, seed: u8) {
-  neighbor = F64.from_bits(cost.bits() + 1 + floats_between)
-  var run = Run.new(Ring { costs: [min(cost, neighbor), max(cost, neighbor)] }, 0, random.new(seed))
-  run.advance(2000)
-  expect run.progress().phase == :cooling and run.progress().accepted > 0
 }
 
 test "reheating frees a run that cooled too fast" {

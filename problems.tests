@@ -80,6 +80,22 @@ pub Stairs is Problem {
   fn apply(self, edit stair: Int, take count: Int) { stair += count }
 }
 
+// Each move claims to add `claimed` to the cost, and leads to a state whose full cost is `actual`.
+pub data Trap { actual: F64, claimed: F64 = -1.0 }
+
+pub Trap is Problem {
+  State = Bool
+  Move = Bool
+
+  fn cost(self, is_sprung: Bool) -> F64 {
+    if is_sprung { @actual } else { 0.0 }
+  }
+
+  fn propose(self, _is_sprung: Bool, edit _rng: Rng) -> Bool? { true }
+  fn delta(self, _is_sprung: Bool, _move: Bool) -> F64 { @claimed }
+  fn apply(self, edit is_sprung: Bool, take move: Bool) { is_sprung = move }
+}
+
 pub port Meter {
   full_cost()
   propose()

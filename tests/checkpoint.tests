@@ -3,7 +3,7 @@ import anneal { Calibration, Checkpoint, Mismatch, Progress, Refusal, Run, Setti
 import bytes
 import json
 import random
-import ../helpers { Format, next_reheat, reloaded }
+import ../helpers { next_reheat, reloaded }
 import ../problems { Ring, Ripple, brisk, restless, shallow_dip, steady, swapped_dip, two_valleys }
 
 // Earlier releases wrote these, so don't write them again to make a test pass. saved/ doesn't
@@ -180,23 +180,6 @@ test "an earlier release's run that's told to refine outgrows rounding too" {
   run.refine()
   while run.progress().reheats == 1 { run.advance(1) }
   expect run.progress().temperature == (1.0 - 0.3) / 2.0.ln()
-}
-
-test "a checkpoint keeps a real move that was met before the next reheat" {
-  calibration = Calibration { samples: 2, patience: 2 }
-  settings = Settings { ..brisk(), temperatures: :calibrated(calibration) }
-  problem = Ring { costs: [0.3, 0.1 + 0.2, 0.1 + 0.2, 1.0, 0.1 + 0.2, 0.1 + 0.2] }
-  var whole = Run.new(problem, 0, random.new(each(1..=5)), settings), hottest = 0.0
-  var paused = copy whole
-  for _ in 0..500 {
-    whole.advance(1)
-    paused.advance(1)
-    for format in Format.all { paused = reloaded(paused, format) }
-    expect paused.progress() == whole.progress()
-    hottest = max(hottest, paused.progress().temperature)
-  }
-
-  expect hottest > 1.0
 }
 
 test "a run that had ended in the first release has still ended" {

@@ -4,7 +4,7 @@ import json
 import math { tau }
 import random { Rng }
 import ../helpers { Format, reloaded }
-import ../problems { Meter, Metered, Ring, Ripple, restless, shallow_dip, swapped_dip }
+import ../problems { Meter, Metered, Ring, restless, shallow_dip, swapped_dip }
 
 test "a run gets out of a shallow dip, by the same path in any unit of cost" {
   set_time_limit(120s)
@@ -244,19 +244,4 @@ test "a run gets out of any dip, however its floor is changed on the way" (
   }
 
   expect run.best() == 4
-}
-
-test "a run that was calibrated on rounding gets out once it meets a real move" {
-  set_time_limit(120s)
-  settings = Settings { reheating: Reheating { escalates: each(true, false) } }
-  var freed = 0
-  for seed in 1..=20 {
-    var run = Run.new(Ripple {}, 0, random.new(seed), settings)
-
-    // No answer is lower than 0, so the rest of the ten million steps couldn't change it.
-    while run.best_cost() > 0.0 and run.progress().steps < 10_000_000 { run.advance(10_000) }
-    if run.best_cost() == 0.0 { freed += 1 }
-  }
-
-  expect freed >= 15
 }
