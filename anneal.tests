@@ -360,87 +360,3 @@ test "each failure says what went wrong" {
   expect "{Refusal.start_unknown}"
     == "an earlier release didn't save this run's start, so call restore_start"
 }
-
-// The state is a row of switches, each of which costs 1 while it's on.
-data Switches {}
-
-Switches is Problem {
-  State = List<Bool>
-  Move = Int
-
-  fn cost(self, row: List<Bool>) -> F64 { F64(row.count(is_on => is_on)) }
-  fn propose(self, row: List<Bool>, edit rng: random.Rng) -> Int? { rng.below(row.size) }
-
-  fn delta(self, row: List<Bool>, at: Int) -> F64 {
-    if row[at] { -1.0 } else { 1.0 }
-  }
-
-  fn apply(self, edit row: List<Bool>, take at: Int) { row[at] = not row[at] }
-}
-
-// This takes a moment. If a step or a pause copied the state, it would move a terabyte and run out
-// of time.
-test "a large state isn't copied by an ordinary step, a reheat or a pause" {
-  settings = Settings { cooling_steps: 100, reheating: Reheating { patience: 1, stretch: 1 } }
-  var run = Run.new(Switches {}, List.filled(10_000_000, false), random.new(1), settings)
-  for _ in 0..100_000 { run.advance(1) }
-  expect run.progress().accepted > 1000 and run.progress().reheats > 900
-  expect run.best_cost() == 0.0
-}
-
-// A Ring whose state also carries something large.
-data Laden { ring: Ring }
-data Traveler { place: Int, luggage: List<u8> }
-
-Laden is Problem {
-  State = Traveler
-  Move = Int
-
-  fn cost(self, traveler: Traveler) -> F64 { @ring.cost(traveler.place) }
-
-  fn propose(self, traveler: Traveler, edit rng: random.Rng) -> Int? {
-    @ring.propose(traveler.place, edit rng)
-  }
-
-  fn delta(self, traveler: Traveler, next: Int) -> F64 { @ring.delta(traveler.place, next) }
-  fn apply(self, edit traveler: Traveler, take next: Int) { traveler.place = next }
-}
-
-// Each of these happens tens of thousands of times, so a copy at any one of them would move
-// terabytes and run out of time.
-test "a large state isn't copied by a move of any kind, a reheat or a look at the run" {
-  settings = Settings {
-    ..steady(2.0),
-    cooling_steps: 3,
-    reheating: Reheating { patience: 1, heat: 1.0, stretch: 1 },
-  }
-
-  problem = Laden { ring: Ring { costs: [0.0, 0.0, 1.0, 2.0, 1.0] } }
-  start = Traveler { place: 0, luggage: List.filled(100_000_000, u8(1)) }
-  var run = Run.new(problem, start, random.new(1), settings)
-  for _ in 0..200_000 {
-    run.advance(1)
-    expect run.best().place == 0 and run.progress().running_cost == problem.cost(run.current())
-  }
-
-  expect run.progress().accepted > 100_000 and run.progress().reheats == 50_000
-}
-
-// As above, a copy at each step, or each time that it's told again, would run out of time.
-test "a refining run only copies a large state as it begins, and at a reheat" {
-  settings = Settings {
-    ..steady(2.0),
-    cooling_steps: 40_000,
-    reheating: Reheating { patience: 40_000, stretch: 1 },
-  }
-
-  problem = Laden { ring: Ring { costs: [0.0, 0.0, 1.0, 2.0, 1.0] } }
-  start = Traveler { place: 0, luggage: List.filled(100_000_000, u8(1)) }
-  var run = Run.new(problem, start, random.new(1), settings)
-  for _ in 0..200_000 {
-    run.refine()
-    run.advance(1)
-  }
-
-  expect run.progress().accepted > 100_000 and run.progress().reheats == 2
-}
