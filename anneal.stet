@@ -8,7 +8,7 @@ import json { Json }
 import random { Rng }
 import ./calibration
 import ./cooling
-import ./escape { Cost, Standing }
+import ./costs { Cost, Standing }
 import ./thermostat { Thermostat }
 
 pub type Settings = thermostat.Settings

@@ -2,6 +2,7 @@
 import bytes { Bytes }
 import json { Json }
 import ./cooling { Count, Temperature, TemperatureRange }
+import ./costs { Magnitude }
 
 pub type Chance = F64 where 0.0 < it < 1.0
 
@@ -17,8 +18,6 @@ pub data Calibration {
   // How many worse moves in a row it ignores as rounding, before it measures such moves too.
   patience: Count = 1000,
 } where cold_acceptance <= hot_acceptance
-
-pub type Magnitude = F64 where 0.0 <= it <= F64.max_value()
 
 pub type Sampler {
   calibration: Calibration,

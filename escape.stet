@@ -1,13 +1,8 @@
 // Notices when coolings keep bringing a run back to the same dip, and says how hot to try next.
 import bytes { Bytes }
 import json { Json }
-import ./calibration { Magnitude }
 import ./cooling { Temperature }
-
-pub type Cost = F64 where it.is_finite()
-
-// Where a run stands, by its running cost and its answer's cost.
-pub data Standing { cost: Cost, best_cost: Cost }
+import ./costs { Magnitude, Standing }
 
 pub type Escape {
   // A hundred times the largest change in cost on offer so far. That's hot enough to accept 99% of

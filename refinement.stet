@@ -2,7 +2,7 @@
 import bytes { Bytes }
 import json { Json }
 import ./cooling { Temperature }
-import ./escape { Cost, Standing }
+import ./costs { Cost, Standing }
 
 // What the answer cost as the latest cooling began. Until the first one does, it isn't used.
 pub data Refinement { best_before: Cost }

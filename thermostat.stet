@@ -3,7 +3,8 @@ import bytes { Bytes }
 import json { Json }
 import ./calibration { Calibration, Sampler, Stopgap }
 import ./cooling { Cooling, Count, Schedule, Temperature, TemperatureRange }
-import ./escape { Cost, Escape, Standing }
+import ./costs { Cost, Standing }
+import ./escape { Escape }
 import ./refinement { Refinement }
 
 pub data Settings {

@@ -1,4 +1,4 @@
-import ./escape { Standing }
+import ./costs { Standing }
 
 const unmoved = Standing { cost: 1.0, best_cost: 1.0 }
 
