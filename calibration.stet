@@ -3,6 +3,7 @@ import bytes { Bytes }
 import json { Json }
 import ./cooling { Count, Temperature, TemperatureRange }
 import ./costs { Magnitude }
+import ./rounding { Rounding, is_rounding_beside }
 
 pub type Chance = F64 where 0.0 < it < 1.0
 
@@ -33,25 +34,29 @@ pub Sampler is Json, Bytes
 
 pub fn Sampler.new(calibration: Calibration) -> Sampler { Sampler { calibration } }
 
-// Records a move that was proposed from a state of this cost. An improvement counts by its size,
-// as the move back would, since a poor start may have no worse moves at all. `largest` is the size
-// of the largest real move so far, including this one.
-pub fn Sampler.add(edit self, delta: F64, cost: F64, largest: F64) {
+// Records a move that was proposed from a state of this cost, and that `rounding` has observed. An
+// improvement counts by its size, as the move back would, since a poor start may have no worse
+// moves at all.
+pub fn Sampler.add(edit self, delta: F64, cost: F64, rounding: Rounding) {
   if delta == 0.0 { return }
 
   // If moves that look like rounding are all that a run has, they need a temperature too.
   if not @has_given_up() {
-    is_noise = is_rounding_noise(delta, cost)
+    is_noise = is_rounding_beside(delta, cost)
     @ignored = if is_noise and delta > 0.0 { @ignored + 1 } else { 0 }
     if is_noise { return }
   }
 
   size = delta.abs()
   @count += 1
-  if is_rounding_noise(size, largest) { return }
 
-  if is_rounding_noise(@smallest, largest) {
-    // This move shows that earlier samples were rounding, so it takes their place.
+  // A sample that's rounding beside a larger one is counted, so that calibration still ends, but it
+  // isn't measured. In effect it's a sample of the mean size so far, so it leaves the mean as it is
+  // and gives later samples less weight. Sizes of 2, 1e-16 and 5 have a mean of 3.
+  if rounding.dwarfs(size) { return }
+
+  if rounding.dwarfs(@smallest) {
+    // This move shows that an earlier sample was rounding, so all of those now count as its size.
     @mean = size
     @smallest = size
   } else {
@@ -80,59 +85,39 @@ pub spec fn Sampler.refusals_left(self) -> Int {
 // Takes note of a move that was proposed after a cooling had ended. If it's a small improvement,
 // the range wasn't cold enough for it. That happens when moves near the start are far larger than
 // those near a good answer.
-pub fn Calibration.extend(self, edit range: TemperatureRange, delta: F64, cost: F64, largest: F64) {
-  if delta >= 0.0 or is_rounding_noise(delta, cost) or is_rounding_noise(delta, largest) { return }
+internal fn Calibration.lower_cold_end(
+  self,
+  edit range: TemperatureRange,
+  delta: F64,
+  cost: F64,
+  rounding: Rounding,
+) {
+  if delta >= 0.0 or is_rounding_beside(delta, cost) or rounding.dwarfs(delta) { return }
   range.cold = min(range.cold, temperature_for(-delta, @cold_acceptance))
 }
 
-// Temperatures that came from rounding only stand in until a run meets a real move, which is one
-// that isn't rounding. This is what it needs in order to outgrow them.
-pub type Stopgap {
-  // It's set as calibration ends, so it's none in a checkpoint from before it was recorded.
-  pub is_in_use: Bool? = none,
-  pub readonly largest_real: Magnitude = 0.0,
+// The old name of `lower_cold_end`, which is only here because users' programs can call it.
+// `largest` is the size of the largest real move.
+pub fn Calibration.extend(self, edit range: TemperatureRange, delta: F64, cost: F64, largest: F64) {
+  if is_rounding_beside(delta, largest) { return }
+  @lower_cold_end(edit range, delta, cost, Rounding.new())
 }
 
-pub Stopgap is Json, Bytes
-
-pub fn Stopgap.new() -> Stopgap { Stopgap {} }
-
-// Takes note of a move that was proposed from a state of this cost.
-pub fn Stopgap.observe(edit self, delta: F64, cost: F64) {
-  proved require delta.is_finite()
-
-  if delta.abs() > @largest_real and not is_rounding_noise(delta, cost) {
-    @largest_real = delta.abs()
-  }
-}
-
-// Raises a hot end that came from rounding to suit the largest real move, and returns whether it
-// did. The cold end stays, since the small moves that set it are still there.
-pub fn Stopgap.raise(
-  edit self,
-  calibration: Calibration,
+// At a stall at this cost, raises a hot end that came from rounding to suit the largest real move,
+// and returns whether it did. The cold end stays, since the small moves that set it are still
+// there.
+internal fn Calibration.raise_hot_end(
+  self,
   edit range: TemperatureRange,
   cost: F64,
+  edit rounding: Rounding,
 ) -> Bool {
-  // Calibration can mistake rounding for real moves, and an old checkpoint doesn't say what it
-  // measured. Both are judged by the size of move that the hot end was made for.
-  made_for = range.hot * calibration.hot_acceptance.ln()
-  is_in_use = (@is_in_use else is_rounding_noise(made_for, cost))
-    or is_rounding_noise(made_for, @largest_real)
-  @is_in_use = is_in_use
-
-  needed = temperature_for(@largest_real, calibration.hot_acceptance)
-  if not is_in_use or needed <= range.hot { return false }
+  rounding.note_stall(made_for: range.hot * -@hot_acceptance.ln(), cost)
+  needed = temperature_for(rounding.largest_real, @hot_acceptance)
+  if rounding.has_set_hot_end != true or needed <= range.hot { return false }
 
   range.hot = needed
   true
-}
-
-// A move that changes nothing often has a delta such as 1e-16. To take that as the smallest size
-// would spend most of the cooling on temperatures at which nothing happens. `scale` is the size of
-// the numbers that were rounded. The cost shows that, unless it's near 0, and so does a real move.
-fn is_rounding_noise(delta: F64, scale: F64) -> Bool {
-  delta.abs() <= scale.abs() * (16.0 * F64.epsilon())
 }
 
 const smallest_positive_float = 5e-324

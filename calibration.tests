@@ -1,11 +1,18 @@
 fn range_of(deltas: [F64], calibration: Calibration, cost: F64 = 0.0) -> TemperatureRange? {
-  var sampler = Sampler.new(calibration), stopgap = Stopgap.new()
+  var sampler = Sampler.new(calibration), rounding = Rounding.new()
   for delta in deltas {
-    stopgap.observe(delta, cost)
-    sampler.add(delta, cost, stopgap.largest_real)
+    rounding.observe(delta, cost)
+    sampler.add(delta, cost, rounding)
   }
 
   sampler.range()
+}
+
+// What a run knows of rounding, if this is the largest real move that it has met.
+fn after_move_of(size: F64) -> Rounding {
+  var rounding = Rounding.new()
+  rounding.observe(size, cost: 0.0)
+  rounding
 }
 
 test "the mean move and the smallest move get the chances that were asked for" {
@@ -17,7 +24,12 @@ test "the mean move and the smallest move get the chances that were asked for" {
 
 test "a lowered cold end gives its move the chance that was asked for" {
   var range = TemperatureRange { hot: 100.0, cold: 10.0 }
-  Calibration { cold_acceptance: 0.01 }.extend(edit range, -2.0, cost: 0.0, largest: 2.0)
+  Calibration { cold_acceptance: 0.01 }.lower_cold_end(
+    edit range,
+    -2.0,
+    cost: 0.0,
+    after_move_of(2.0),
+  )
   expect range.hot == 100.0 and ((-2.0 / range.cold).exp() - 0.01).abs() < 1e-12
 }
 
@@ -53,9 +65,9 @@ test "rounding is a change of up to 16 epsilons of the cost, and no more" {
   // The same goes for an improvement that's made while settling.
   hottest = TemperatureRange { hot: F64.max_value(), cold: F64.max_value() }
   var range = copy hottest
-  calibration.extend(edit range, -limit.abs(), cost, largest: 0.0)
+  calibration.lower_cold_end(edit range, -limit.abs(), cost, Rounding.new())
   expect range == hottest
-  calibration.extend(edit range, -just_over.abs(), cost, largest: 0.0)
+  calibration.lower_cold_end(edit range, -just_over.abs(), cost, Rounding.new())
   expect range.cold < just_over.abs()
 }
 
@@ -71,9 +83,9 @@ test "at a cost of 0, rounding is up to 16 epsilons of the largest move, whichev
     and wide.cold < just_over
 
   var range = copy real
-  calibration.extend(edit range, -limit, cost: 0.0, largest)
+  calibration.lower_cold_end(edit range, -limit, cost: 0.0, after_move_of(largest))
   expect range == real
-  calibration.extend(edit range, -just_over, cost: 0.0, largest)
+  calibration.lower_cold_end(edit range, -just_over, cost: 0.0, after_move_of(largest))
   expect range.cold < just_over
 }
 

@@ -6,7 +6,9 @@ import ./costs { Magnitude, Standing }
 
 pub type Escape {
   // A hundred times the largest change in cost on offer so far. That's hot enough to accept 99% of
-  // any such move, so more heat would only waste steps.
+  // any such move, so more heat would only waste steps. Unlike `Rounding.largest_real`, it counts a
+  // change that looks like rounding, since at a huge cost those may be all the hills that there
+  // are.
   pub readonly ceiling: Magnitude = 0.0,
   pub readonly last_stall: Standing? = none,
   shift: Magnitude = 0.0,  // How far changes of problem have moved the costs since then.

@@ -1,11 +1,12 @@
 // Decides the temperature of each step. It knows nothing of states or moves.
 import bytes { Bytes }
 import json { Json }
-import ./calibration { Calibration, Sampler, Stopgap }
+import ./calibration { Calibration, Sampler }
 import ./cooling { Cooling, Count, Schedule, Temperature, TemperatureRange }
 import ./costs { Cost, Standing }
 import ./escape { Escape }
 import ./refinement { Refinement }
+import ./rounding { Rounding }
 
 pub data Settings {
   temperatures: Temperatures = :calibrated(Calibration {}),
@@ -43,7 +44,7 @@ pub type Thermostat {
   stage: Stage,
   pub readonly reheats: Size = 0,
   escape: Escape = Escape.new(),
-  stopgap: Stopgap = Stopgap.new(),
+  rounding: Rounding = Rounding.new(),
   refinement: Refinement? = none,  // It's none unless the run is refining.
 }
   // Only a run that escalates is hotter than the range, and given temperatures are never changed.
@@ -58,10 +59,11 @@ pub type Thermostat {
 
   claim every pub method { identical(@settings, old @settings) }
 
-pub Thermostat is Json, Bytes
+// Checkpoints keep the name that the field was first saved under.
+pub Thermostat is Json, Bytes { rounding as "stopgap" }
 
 // The range is what each reheat is measured from. Its hot end is the first cooling's, unless that
-// was a stopgap.
+// came from rounding and has been raised.
 type Stage = sampling(Sampler) | annealing(TemperatureRange, Cooling)
 
 pub fn Thermostat.new(settings: Settings) -> Thermostat {
@@ -124,12 +126,12 @@ pub fn Thermostat.observe(edit self, delta: F64, cost: F64) {
   claim identical(@temperature(), (old self).temperature()) and @phase() == (old self).phase()
 
   @escape.observe(delta)
-  @stopgap.observe(delta, cost)
+  @rounding.observe(delta, cost)
   match edit @stage {
-    :sampling(sampler) => sampler.add(delta, cost, @stopgap.largest_real)
+    :sampling(sampler) => sampler.add(delta, cost, @rounding)
     :annealing(range, cooling) => if cooling.is_done()
         and @settings.temperatures is :calibrated(calibration) {
-      calibration.extend(edit range, delta, cost, @stopgap.largest_real)
+      calibration.lower_cold_end(edit range, delta, cost, @rounding)
     }
   }
 }
@@ -193,7 +195,7 @@ fn Thermostat.end_calibration(
 ) {
   proved require @phase() == :calibrating
 
-  @stopgap.is_in_use = has_given_up
+  @rounding.note_calibration(has_given_up)
   @stage = first_cooling(@settings, range)
   if @is_refining() { @refine(best_cost) }
 }
@@ -210,7 +212,7 @@ fn Thermostat.reheat(
   proved require @reheats < Size.largest()
 
   is_raised = @settings.temperatures is :calibrated(calibration)
-    and @stopgap.raise(calibration, edit range, stall.cost)
+    and calibration.raise_hot_end(edit range, stall.cost, edit @rounding)
 
   // The first of these that applies sets the heat. A hot end that has just been raised is used in
   // full, as the first one was.
@@ -260,7 +262,7 @@ pub spec fn Thermostat.is_due(self, steps_since_best: Int) -> Bool {
 pub spec fn Thermostat.starts_cold_from(self, earlier: Thermostat) -> Bool {
   @reheats == earlier.reheats
     and identical(@escape, earlier.escape)
-    and identical(@stopgap, earlier.stopgap)
+    and identical(@rounding, earlier.rounding)
     and match earlier.stage {
       :sampling(_) => identical(@stage, earlier.stage)
       :annealing(range, _) => @stage is :annealing(kept, cooling)
@@ -276,7 +278,7 @@ pub spec fn Thermostat.keeps_place_of(self, earlier: Thermostat) -> Bool {
     and @reheats == earlier.reheats
     and @escape.ceiling == earlier.escape.ceiling
     and @escape.last_stall == earlier.escape.last_stall
-    and identical(@stopgap, earlier.stopgap)
+    and identical(@rounding, earlier.rounding)
     and @is_refining() == earlier.is_refining()
 }
 

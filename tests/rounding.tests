@@ -1,7 +1,7 @@
 // Which changes in cost a run takes to be rounding, how it's annealed if those are all that it has,
 // and how it outgrows the temperatures that they gave it. A cost of 0 is the hard case, since it
 // doesn't show how large the rounding is.
-import anneal { Calibration, Problem, Reheating, Run, Settings }
+import anneal { Calibration, Problem, Reheating, Run, Settings, TemperatureRange }
 import json
 import random { Rng }
 import ../helpers { Format, next_reheat, reloaded }
@@ -67,6 +67,19 @@ test "a sample that's rounding beside the largest move counts as one of the mean
 
   expect run.progress().phase == :cooling
   expect (run.progress().temperature - temperature).abs() < 1e-12
+}
+
+test "a program can still lower a cold end with Calibration.extend, unless its move is rounding" {
+  (delta, cost, largest, cold) = each(
+    (-2.0, 0.0, 2.0, 2.0 / -(1e-9.ln())),
+    (2.0, 0.0, 2.0, 10.0),
+    (-2.0, 1e18, 2.0, 10.0),
+    (-2.0, 0.0, 1e18, 10.0),
+  )
+
+  var range = TemperatureRange { hot: 100.0, cold: 10.0 }
+  Calibration {}.extend(edit range, delta, cost, largest)
+  expect range == TemperatureRange { hot: 100.0, cold }
 }
 
 test "a run whose moves only differ by rounding stays calibrating until its patience runs out" {
