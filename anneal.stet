@@ -77,8 +77,12 @@ pub type Run<P: Problem> { problem: P, search: Search<P.State> }
 
 pub data Progress {
   steps: Int,
-  accepted: Int,        // The steps whose move was applied.
-  last_best_step: Int,  // The step that found the best state, or 0 if that's still the start.
+  accepted: Int,  // The steps whose move was applied.
+
+  // What `steps` was when the answer was last replaced, by a step, a resync or a change of problem.
+  // It's 0 if that has never happened.
+  last_best_step: Int,
+
   start_cost: F64,
   best_cost: F64,
   running_cost: F64,  // The current state's cost by the deltas, so it may have drifted.
@@ -508,13 +512,18 @@ fn recost<P: Problem>(problem: P, edit search: Search<P.State>) fails Refusal {
   search.start_cost = start_cost
   search.running_cost = cost
   search.best_cost = best_cost
-  if cost < best_cost or start_cost < best_cost {
-    search.best = if cost <= start_cost { search.current } else { start.state }
-    search.best_cost = if cost <= start_cost { cost } else { start_cost }
-    search.last_best_step = search.steps
+
+  // The answer wins a tie with either of the others, and the current state wins one with the start.
+  if cost < best_cost and cost <= start_cost {
+    search.best = search.current
+    search.best_cost = cost
+  } else if start_cost < best_cost {
+    search.best = start.state
+    search.best_cost = start_cost
   }
 
-  search.thermostat.recost(was, Standing { cost, best_cost }, search.best_cost)
+  if search.best_cost < best_cost { search.last_best_step = search.steps }
+  search.thermostat.note_change(was, Standing { cost, best_cost }, search.best_cost)
 }
 
 // The claims above are written in terms of these definitions, which are never compiled.

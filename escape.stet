@@ -43,9 +43,10 @@ pub fn Escape.note_stall(edit self, stall: Standing) {
   @shift = 0.0
 }
 
-// Takes note of a changed problem, given what the current state and the answer cost before and
-// after the change. The last stall's state isn't kept, so it may have moved as far as either did.
-pub fn Escape.recost(edit self, was: Standing, now: Standing) {
+// Widens the next stall's margin, given what the current state and the answer cost before and after
+// a change of problem. The last stall's state isn't kept, so it may have moved as far as either
+// did.
+pub fn Escape.add_shift(edit self, was: Standing, now: Standing) {
   moved = max((now.cost - was.cost).abs(), (now.best_cost - was.best_cost).abs())
   @shift = min(@shift + moved, F64.max_value())
 }

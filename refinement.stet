@@ -4,8 +4,11 @@ import json { Json }
 import ./cooling { Temperature }
 import ./costs { Cost, Standing }
 
-// What the answer cost as the latest cooling began. Until the first one does, it isn't used.
-pub data Refinement { best_before: Cost }
+pub data Refinement {
+  // The cost that the latest cooling's gain counts from. That's the answer's as the cooling began,
+  // or just after the problem was last changed, if that was later. It isn't used while calibrating.
+  best_before: Cost,
+}
 
 pub Refinement is Json, Bytes
 

@@ -23,7 +23,8 @@ pub data Reheating {
   // A run has stalled once it has spent this many steps in a row settling with no new best.
   patience: Count = 1000,
 
-  // What a stalled run is reheated to, as a fraction of the first temperature.
+  // What a stalled run is usually reheated to, as a fraction of its hot end. That's the given or
+  // calibrated one, unless it came from rounding and has since been raised.
   heat: Fraction = 0.5,
 
   // How many times longer each cooling is than the last. A run can't know how far it will be
@@ -104,10 +105,10 @@ pub fn Thermostat.refine(edit self, best_cost: Cost) {
 
 // Takes note of a changed problem, by what the same two states cost before and after it. The answer
 // may then have been replaced, so `best_cost` is what a refining run's gain now counts from.
-pub fn Thermostat.recost(edit self, was: Standing, now: Standing, best_cost: Cost) {
+pub fn Thermostat.note_change(edit self, was: Standing, now: Standing, best_cost: Cost) {
   claim @keeps_place_of(old self) and @gains_from(best_cost)
 
-  @escape.recost(was, now)
+  @escape.add_shift(was, now)
   if edit @refinement is some(refinement) { refinement.best_before = best_cost }
 }
 

@@ -327,7 +327,7 @@ fn Thermostat.is_trapped_at(edit self, cost: F64, best_cost: F64) -> Bool {
 // A change that adds these to the current state's cost and to the answer's.
 fn Thermostat.change_by(edit self, current: F64, answer: F64) {
   now = Standing { cost: 50.0 + current, best_cost: 9.0 + answer }
-  @recost(Standing { cost: 50.0, best_cost: 9.0 }, now, now.best_cost)
+  @note_change(Standing { cost: 50.0, best_cost: 9.0 }, now, now.best_cost)
 }
 
 test "each change widens a dip by as much as it moved the current state or the answer" {
@@ -362,7 +362,7 @@ test "a change only counts at the next stall" {
 test "changes that move a cost further than a float can hold leave a finite margin" {
   var heater = stalled_once(0.0, best_cost: 0.0)
   (low, high) = (-F64.max_value(), F64.max_value())
-  heater.recost(
+  heater.note_change(
     Standing { cost: low, best_cost: low },
     Standing { cost: high, best_cost: high },
     high,
@@ -376,7 +376,7 @@ test "a change that leaves the costs as they were leaves the rule for dips exact
 ) {
   var heater = stalled_once(stall.cost, stall.best_cost)
   was = copy heater.escape
-  heater.recost(standing, standing, standing.best_cost)
+  heater.note_change(standing, standing, standing.best_cost)
   expect heater.escape == was and heater.escape.last_stall == stall
 }
 
@@ -384,7 +384,7 @@ test "a refining run's gain counts from just after a change" {
   var heater = hasty(:given(TemperatureRange { hot: 1000.0, cold: 1.0 }))
   heater.refine(best_cost: 100.0)
   was = Standing { cost: 90.0, best_cost: 90.0 }
-  heater.recost(was, Standing { cost: 50.0, best_cost: 300.0 }, best_cost: 50.0)
+  heater.note_change(was, Standing { cost: 50.0, best_cost: 300.0 }, best_cost: 50.0)
   (answer, heat) = each((50.0, 10.0), (48.0, 1.5))
   expect heater.stall_at(answer, answer) == heat
 }
