@@ -6,6 +6,97 @@ import ./anneal { Problem, Progress, Run, Settings, pieces_add_up }
 import ./calibration
 import ./cooling
 
+// A run's problem can be changed, so an Int stands for any version of the four functions.
+pub port Versions {
+  cost(version: Int, state: Int) pure -> F64
+  propose(version: Int, state: Int, rng: Rng) pure -> (Int?, Rng)
+  delta(version: Int, state: Int, move: Int) pure -> F64
+  apply(version: Int, state: Int, move: Int) pure -> Int
+}
+
+pub data Versioned { version: Int }
+
+pub Versioned is Problem {
+  State = Int
+  Move = Int
+
+  fn cost(self, state: Int) -> F64 { Versions.cost(@version, state) }
+
+  fn propose(self, state: Int, edit rng: Rng) -> Int? {
+    (move, rng_after) = Versions.propose(@version, state, rng)
+    rng = rng_after
+    move
+  }
+
+  fn delta(self, state: Int, move: Int) -> F64 { Versions.delta(@version, state, move) }
+  fn apply(self, edit state: Int, take move: Int) { state = Versions.apply(@version, state, move) }
+}
+
+pub type Action = advance(Size) | resync | refine | checkpoint_and_resume
+
+// The main law. Whatever is done with a run, whether or not its problem is changed, and even if it
+// ends in a fault, the costs that it reports are by the latest problem that it took, and by that
+// its answer is no worse than its start.
+pub fn after_changes(
+  first: Versioned,
+  start: Int,
+  rng: Rng,
+  settings: Settings,
+  actions: [(Action, Versioned?)],
+) -> (Versioned, Run<Versioned>) {
+  claim succeeds == first.cost(start).is_finite()
+  claim if succeeds {
+    result.0.cost(result.1.best()) <= result.0.cost(start)
+      and result.1.progress().best_cost == result.0.cost(result.1.best())
+      and result.1.progress().start_cost == result.0.cost(start)
+  }
+
+  var run = Run.new(first, start, rng, settings), latest = first
+  for (action, change) in actions {
+    invariant run.problem() == latest and run.is_sound()
+    invariant run.starts_at(start) and run.start_cost() == latest.cost(start)
+
+    match action {
+      :advance(steps) => run.advance(steps) catch _ {}
+      :resync => run.resync() catch _ {}
+      :refine => run.refine() catch _ {}
+      :checkpoint_and_resume => run = Run.resume(latest, run.checkpoint())
+    }
+
+    if change is some(problem) {
+      run.change_problem(problem) catch _ { continue }
+      latest = problem
+    }
+  }
+
+  (latest, run)
+}
+
+// Whatever problem a checkpoint is resumed with, if it has its start then the run reports that
+// start's real cost, and its answer is no worse, however far it's advanced.
+pub fn resumed_with(problem: Versioned, saved: Run<Versioned>, steps: Size) -> Run<Versioned> {
+  claim if succeeds and saved.start() is some(start) {
+    result.progress().start_cost == problem.cost(start)
+      and problem.cost(result.best()) <= problem.cost(start)
+  }
+
+  var run = Run.resume(problem, saved.checkpoint())
+  run.advance(steps) catch _ {}
+  run
+}
+
+// A change only calls the new problem's full cost function, and at most three times.
+pub fn change_cheaply(edit run: Run<Versioned>, problem: Versioned) {
+  claim Versions.cost.calls.size <= 3
+  claim before Versions.cost(version, _) { version == problem.version }
+  claim Versions.propose never called
+  claim Versions.delta never called and Versions.apply never called
+  claim never panics
+
+  run.change_problem(problem) catch _ {}
+}
+
+// The laws below are about a problem that isn't changed, so one version is enough.
 pub port User {
   cost(state: Int) pure -> F64
   propose(state: Int, rng: Rng) pure -> (Int?, Rng)
@@ -29,29 +120,6 @@ pub Unknown is Problem {
 
   fn delta(self, state: Int, move: Int) -> F64 { User.delta(state, move) }
   fn apply(self, edit state: Int, take move: Int) { state = User.apply(state, move) }
-}
-
-pub type Action = advance(Size) | resync | refine | checkpoint_and_resume
-
-// Whatever is done with a run, and even if it ends in a fault, its answer is no worse than its
-// start.
-pub fn answer(start: Int, rng: Rng, settings: Settings, actions: [Action]) -> Int {
-  claim succeeds == User.cost(start).is_finite()
-  claim if succeeds { User.cost(result) <= User.cost(start) }
-
-  var run = Run.new(Unknown {}, start, rng, settings)
-  for action in actions {
-    invariant run.is_sound() and run.start_cost() == User.cost(start)
-
-    match action {
-      :advance(steps) => run.advance(steps) catch _ {}
-      :resync => run.resync() catch _ {}
-      :refine => run.refine() catch _ {}
-      :checkpoint_and_resume => run = Run.resume(Unknown {}, run.checkpoint())
-    }
-  }
-
-  run.best()
 }
 
 // A checkpoint loses nothing, so a run that's resumed carries on as the original would.
@@ -315,6 +383,11 @@ spec fn hides_no_best(run: Run<Unknown>) -> Bool {
   run.best_cost() <= run.progress().running_cost <= User.cost(run.current())
 }
 
+// With fair deltas, a step keeps the running cost between the answer's cost and the current state's
+// real cost, so the answer is as good as that state. The argument has three parts:
+// 1. Before the step, any move's sum is at most the real cost of the state that it leads to.
+// 2. The lower bound holds, since a running cost that falls below the answer's is confirmed.
+// 3. The upper bound holds in each of the ways that the step can end.
 fn step_without_hiding(edit run: Run<Unknown>) {
   spec from = (old run).current()
   spec is_fair = deltas_never_overstate() and hides_no_best(old run) and (old run).is_sound()
@@ -328,6 +401,8 @@ fn step_without_hiding(edit run: Run<Unknown>) {
 
   spec was = run.progress()
   spec running = was.running_cost
+
+  // 1. The running cost is at most the real one, and adding the same delta keeps them in order.
   prove every move: Int {
     if is_fair and (running + User.delta(from, move)).is_finite() {
       running + User.delta(from, move) <= User.cost(User.apply(from, move))
@@ -338,13 +413,21 @@ fn step_without_hiding(edit run: Run<Unknown>) {
 
   run.advance(1)
   spec is_back = has_gone_back(run, was)
+
+  // 2. To confirm a state makes its cost the running cost, and the answer's if that's lower.
   prove if is_fair { run.best_cost() <= run.progress().running_cost }
+
+  // 3a. It went back to its answer, whose real cost is the running cost.
   prove if is_fair and is_back { hides_no_best(run) }
+
+  // 3b. It made no move, so nothing has changed.
   prove if User.apply never called and not is_back {
     run.current() == from and run.progress().running_cost == running
   }
 
   prove if is_fair and User.apply never called { hides_no_best(run) }
+
+  // 3c. It made the move, so the running cost is either the sum from 1 or the confirmed cost.
   prove every User.apply(_, move) returned _ {
     (running + User.delta(from, move)).is_finite()
       and (is_back
@@ -360,92 +443,4 @@ fn step_without_hiding(edit run: Run<Unknown>) {
 
 proof fn sum_is_in_order(low: F64, high: F64, delta: F64) {
   claim if low <= high and (low + delta).is_finite() { low + delta <= high + delta }
-}
-
-// The laws below need problems that differ, so an Int stands for any version of the four functions.
-pub port Versions {
-  cost(version: Int, state: Int) pure -> F64
-  propose(version: Int, state: Int, rng: Rng) pure -> (Int?, Rng)
-  delta(version: Int, state: Int, move: Int) pure -> F64
-  apply(version: Int, state: Int, move: Int) pure -> Int
-}
-
-pub data Versioned { version: Int }
-
-pub Versioned is Problem {
-  State = Int
-  Move = Int
-
-  fn cost(self, state: Int) -> F64 { Versions.cost(@version, state) }
-
-  fn propose(self, state: Int, edit rng: Rng) -> Int? {
-    (move, rng_after) = Versions.propose(@version, state, rng)
-    rng = rng_after
-    move
-  }
-
-  fn delta(self, state: Int, move: Int) -> F64 { Versions.delta(@version, state, move) }
-  fn apply(self, edit state: Int, take move: Int) { state = Versions.apply(@version, state, move) }
-}
-
-// However a run's problem is changed among the other things that are done with it, the costs that
-// it reports are by the latest problem that it took, and by that its answer is no worse than its
-// start.
-pub fn after_changes(
-  first: Versioned,
-  start: Int,
-  rng: Rng,
-  settings: Settings,
-  actions: [(Action, Versioned?)],
-) -> (Versioned, Run<Versioned>) {
-  claim succeeds == first.cost(start).is_finite()
-  claim if succeeds {
-    result.0.cost(result.1.best()) <= result.0.cost(start)
-      and result.1.progress().best_cost == result.0.cost(result.1.best())
-      and result.1.progress().start_cost == result.0.cost(start)
-  }
-
-  var run = Run.new(first, start, rng, settings), latest = first
-  for (action, change) in actions {
-    invariant run.problem() == latest and run.is_sound()
-    invariant run.starts_at(start) and run.start_cost() == latest.cost(start)
-
-    match action {
-      :advance(steps) => run.advance(steps) catch _ {}
-      :resync => run.resync() catch _ {}
-      :refine => run.refine() catch _ {}
-      :checkpoint_and_resume => run = Run.resume(latest, run.checkpoint())
-    }
-
-    if change is some(problem) {
-      run.change_problem(problem) catch _ { continue }
-      latest = problem
-    }
-  }
-
-  (latest, run)
-}
-
-// Whatever problem a checkpoint is resumed with, if it has its start then the run reports that
-// start's real cost, and its answer is no worse, however far it's advanced.
-pub fn resumed_with(problem: Versioned, saved: Run<Versioned>, steps: Size) -> Run<Versioned> {
-  claim if succeeds and saved.start() is some(start) {
-    result.progress().start_cost == problem.cost(start)
-      and problem.cost(result.best()) <= problem.cost(start)
-  }
-
-  var run = Run.resume(problem, saved.checkpoint())
-  run.advance(steps) catch _ {}
-  run
-}
-
-// A change only calls the new problem's full cost function, and at most three times.
-pub fn change_cheaply(edit run: Run<Versioned>, problem: Versioned) {
-  claim Versions.cost.calls.size <= 3
-  claim before Versions.cost(version, _) { version == problem.version }
-  claim Versions.propose never called
-  claim Versions.delta never called and Versions.apply never called
-  claim never panics
-
-  run.change_problem(problem) catch _ {}
 }
