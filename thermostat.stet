@@ -176,10 +176,10 @@ pub fn Thermostat.tick(edit self, steps_since_best: Int, standing: Standing) -> 
     :sampling(sampler) => if sampler.range() is some(range) {
       @end_calibration(range, sampler.has_given_up(), standing.best_cost)
     }
-    :annealing(range, cooling) => {
+    :annealing(_, cooling) => {
       cooling.tick()
       if @settings.reheating is some(rule) and rule.has_stalled(cooling, steps_since_best) {
-        @reheat(rule, range, cooling, standing)
+        @reheat(rule, standing)
         return true
       }
     }
@@ -202,16 +202,11 @@ fn Thermostat.end_calibration(
 }
 
 // Begins the next cooling, after the last one has ended in this stall.
-fn Thermostat.reheat(
-  edit self,
-  rule: Reheating,
-  take range: TemperatureRange,
-  last: Cooling,
-  stall: Standing,
-) {
-  proved require @stage is :annealing(whole, _) and whole == range
-  proved require @reheats < Size.largest()
+fn Thermostat.reheat(edit self, rule: Reheating, stall: Standing) {
+  proved require @phase() == :settling and @reheats < Size.largest()
 
+  :annealing(range, cooling) = edit @stage else panic("only a run that has cooled can stall")
+  last = cooling.range.hot
   is_raised = @settings.temperatures is :calibrated(calibration)
     and calibration.raise_hot_end(edit range, stall.cost, edit @rounding)
 
@@ -220,34 +215,26 @@ fn Thermostat.reheat(
   heat = if is_raised {
     range.hot
   } else if @refinement is some(refinement) {
-    refinement.heat_after(last.range.hot, stall).clamp(range.cold, @hottest(range))
+    hottest = if @settings.escalates() { max(range.hot, @escape.ceiling) } else { range.hot }
+    refinement.heat_after(last, stall).clamp(range.cold, hottest)
   } else {
     rule.usual_heat(range)
   }
 
-  // The rule for dips can only add to that.
-  is_trapped = @watches_for_dips() and @escape.has_come_back(stall, scale: range.hot)
-  hot = if is_trapped { max(heat, @escape.hotter_than(last.range.hot)) } else { heat }
+  // The rule for dips can only add to that. A refining run has its own rule, and only shares the
+  // ceiling.
+  watches_for_dips = @settings.escalates() and @refinement is none
+  is_trapped = watches_for_dips and @escape.has_come_back(stall, scale: range.hot)
+  hot = if is_trapped { max(heat, @escape.hotter_than(last)) } else { heat }
   prove hot <= range.hot or (@settings.escalates() and hot <= @escape.ceiling)
 
-  next = TemperatureRange { hot, cold: range.cold }
-  @stage = :annealing(range, Cooling.new(@settings.schedule, next, rule.length(last.length)))
-  @reheats += 1
-  @note_stall(stall)
-}
-
-// Keeps what the next stall will be compared with.
-fn Thermostat.note_stall(edit self, stall: Standing) {
-  if @watches_for_dips() { @escape.note_stall(stall) }
+  // The next stall will be compared with this one.
+  if watches_for_dips { @escape.note_stall(stall) }
   if edit @refinement is some(refinement) { refinement.best_before = stall.best_cost }
-}
 
-// Whether the rule for dips applies. A refining run has its own rule, and only shares the ceiling.
-fn Thermostat.watches_for_dips(self) -> Bool { @settings.escalates() and not @is_refining() }
-
-// The most heat that a run with this range may have.
-fn Thermostat.hottest(self, range: TemperatureRange) -> Temperature {
-  if @settings.escalates() { max(range.hot, @escape.ceiling) } else { range.hot }
+  next = TemperatureRange { hot, cold: range.cold }
+  cooling = Cooling.new(@settings.schedule, next, rule.length(cooling.length))
+  @reheats += 1
 }
 
 // Whether the step that's ending completes a stall.
